@@ -1,0 +1,3 @@
+# accrete
+
+A schema that grows safely as unfamiliar records arrive.

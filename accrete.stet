@@ -1,0 +1,3 @@
+// A schema that grows safely as unfamiliar records arrive.
+
+pub module
