@@ -1,0 +1,51 @@
+fn parsed(text: Str) -> Number { Number.parse(text) else panic("not a number") }
+
+test "a number's spelling doesn't matter" {
+  expect parsed(each("30", "30.0", "3e1", "300E-1")) == Number.from_int(30)
+  expect Number.from_float(30.0) == Number.from_int(30)
+  expect parsed(each("0.1", "0.10", "1e-1")) == Number.from_float(0.1)
+}
+
+test "a number that would be rounded keeps its digits" {
+  text = each(
+    "9223372036854775808",
+    "-9223372036854775809",
+    "-9223372036854776000",
+    "1e+400",
+    "1e-400",
+    "-1e-400",
+    "0.10000000000000001",
+    "9007199254740992.5",
+    "1e+99999999999999999999",
+  )
+
+  number = parsed(text)
+  expect number.text() == text
+  expect number.to_int() is none and number.to_float() is none
+}
+
+test "an integer converts to a float only if that's exact" {
+  expect parsed("9007199254740992").to_float() == 9007199254740992.0
+  expect parsed(each("9007199254740993", "9223372036854775807")).to_float() is none
+}
+
+test "zero keeps its sign" {
+  number = parsed(each("-0", "-0.0", "-0e5"))
+  expect number != Number.from_int(0) and number.text() == "-0.0"
+}
+
+test "text that isn't a JSON number is refused" {
+  expect Number.parse(each("", "NaN", "+1", "01", "1.", " 1", `"1"`, "[1]")) is none
+}
+
+test "any Int reads back from its text" (n: Int) {
+  expect parsed(Number.from_int(n).text()).to_int() == n
+}
+
+test "any float reads back from its text, bit for bit" (common: F64, bits: u64) {
+  for x in [common, F64.from_bits(bits)] {
+    if x.is_finite() {
+      expect parsed(Number.from_float(x).text()).to_float()?.bits() == x.bits()
+    }
+  }
+}
