@@ -2,8 +2,19 @@
 
 pub module
 
+import json
 import ./src/number
+import ./src/record as records
 
+pub type Record = records.Record
+pub type Value = records.Value
+pub type Nested = records.Nested
+pub type Number = number.Number
 pub type Finite = number.Finite
 
-pub type Number = number.Number
+// Reads a JSON object as a record. No number is rounded. Fails if that would lose anything, as a
+// repeated name or half a surrogate pair would.
+pub fn parse_record(text: [u8]) -> Record fails json.Error { records.parse_record(text) }
+
+// Writes a record, or a row's overflow, as a JSON object that `parse_record` reads back.
+pub fn encode_record(record: Record) -> Text { records.encode_record(record) }

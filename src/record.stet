@@ -1,0 +1,62 @@
+// Records as they arrive, and their JSON.
+
+import json
+import ./number { Number }
+
+must only panic explicitly
+
+// A record's fields, by name. Their order doesn't matter.
+pub type Record = Map<Text, Value>
+
+pub type Value = null | bool(Bool) | number(Number) | text(Text) | nested(Nested)
+
+// A list or an object, kept whole as JSON text.
+pub type Nested { pub readonly text: Text }
+
+pub Nested is Equal
+
+// Reads a JSON object as a record.
+pub fn parse_record(text: [u8]) -> Record fails json.Error {
+  document = parse_exactly(text)
+  var record = Record()
+  for member in document.root().entries() { record[member.name] = value_of(member.value) }
+  record
+}
+
+// Reads any JSON value. This is how to make a nested one.
+pub fn Value.parse(text: [u8]) -> Value fails json.Error { value_of(parse_exactly(text).root()) }
+
+// Writes a record, or a row's overflow, as a JSON object that `parse_record` reads back.
+pub fn encode_record(record: Record) -> Text {
+  members = record.map((name, value) => "{json.quote(name)}:{value.json()}")
+  "\{{members.join(",")}\}"
+}
+
+pub fn Value.json(self) -> Text {
+  match self {
+    :null => "null"
+    :bool(flag) => "{flag}"
+    :number(number) => number.text()
+    :text(text) => json.quote(text)
+    :nested(nested) => nested.text
+  }
+}
+
+// The parser would silently turn half a surrogate pair into U+FFFD, and then the record that was
+// sent couldn't be rebuilt.
+fn parse_exactly(text: [u8]) -> json.Doc {
+  document = json.parse(text)
+  if json.has_lone_surrogate(text) { fail document.root().error("has half a surrogate pair") }
+  document
+}
+
+fn value_of(node: json.Node) -> Value {
+  match node.value() {
+    :null => :null
+    :bool(flag) => :bool(flag)
+    :number(digits) => :number(Number.parse(digits) else panic("the parser checked this number"))
+    :text(text) => :text(text)
+    :list(_) | :object(_) => :nested(Nested { text: node.json() })
+    :missing | :raw => panic("a document's root and its members are always parsed")
+  }
+}

@@ -1,0 +1,36 @@
+test "each kind of value is read and written" {
+  text = `{"a":null,"b":true,"c":1.5,"d":"é\n","e":[1.0,{"x":2}],"":18446744073709551615}`
+  record = parse_record(text)
+  expect record["a"] == :null and record["b"] == :bool(true)
+  expect record["c"] == :number(Number.from_float(1.5)) and record["d"] == :text("é\n")
+  expect record["e"] == :nested(Nested { text: `[1.0,{"x":2}]` })
+  expect encode_record(record) == text
+}
+
+test "digits in quotes stay text" {
+  expect Value.parse(`"9007199254740993"`) == :text("9007199254740993")
+}
+
+test "what isn't a JSON object is refused" {
+  expect parse_record(each("", "[]", "1", "null", `{"a":`)) fails json.Error { .. }
+}
+
+test "JSON that can't be read without loss is refused" {
+  expect parse_record(each(`{"a":1,"a":2}`, `{"a":"\ud83d"}`, `{"\ud83d":1}`)) fails json.Error {
+    ..,
+  }
+
+  expect Value.parse(`"\ud83d\ude00"`) == :text("😀")
+}
+
+test "a deeply nested value is kept whole" {
+  text = `{"a":` + "[".repeat(50_000) + "]".repeat(50_000) + `}`
+  expect encode_record(parse_record(text)) == text
+}
+
+test "any JSON object survives being read and written" (members: List<(Text, json.Sample)>) {
+  text = json.Sample.object(members).tree().json()
+  record = parse_record(text)
+  expect json.normalize(encode_record(record)) == json.normalize(text)
+  expect parse_record(encode_record(record)) == record
+}
