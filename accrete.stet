@@ -3,6 +3,7 @@
 pub module
 
 import json
+import ./src/cell
 import ./src/number
 import ./src/record as records
 
@@ -11,6 +12,8 @@ pub type Value = records.Value
 pub type Nested = records.Nested
 pub type Number = number.Number
 pub type Finite = number.Finite
+pub type ColumnType = cell.ColumnType
+pub type Cell = cell.Cell
 
 // Reads a JSON object as a record. No number is rounded. Fails if that would lose anything, as a
 // repeated name or half a surrogate pair would.
