@@ -4,8 +4,11 @@ pub module
 
 import json
 import ./src/cell
+import ./src/column
 import ./src/number
 import ./src/record as records
+import ./src/row
+import ./src/schema
 
 pub type Record = records.Record
 pub type Value = records.Value
@@ -14,6 +17,13 @@ pub type Number = number.Number
 pub type Finite = number.Finite
 pub type ColumnType = cell.ColumnType
 pub type Cell = cell.Cell
+pub type Row = row.Row
+pub type Column = column.Column
+pub type Columns = column.Columns
+pub type Change = column.Change
+pub type Schema = schema.Schema
+pub type Accepted = schema.Accepted
+pub type Reason = schema.Reason
 
 // Reads a JSON object as a record. No number is rounded. Fails if that would lose anything, as a
 // repeated name or half a surrogate pair would.
