@@ -6,6 +6,7 @@ import json
 import ./src/cell
 import ./src/column
 import ./src/number
+import ./src/policy
 import ./src/record as records
 import ./src/row
 import ./src/schema
@@ -21,6 +22,8 @@ pub type Row = row.Row
 pub type Column = column.Column
 pub type Columns = column.Columns
 pub type Change = column.Change
+pub type Policy = policy.Policy
+pub type Positive = policy.Positive
 pub type Schema = schema.Schema
 pub type Accepted = schema.Accepted
 pub type Reason = schema.Reason

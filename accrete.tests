@@ -1,10 +1,12 @@
 fn with_column(name: Str, column_type: ColumnType) -> Schema {
   var columns = Columns()
   columns[name] = Column { column_type }
-  Schema.new(columns)
+  Schema.new(Policy { sightings: 3 }, columns)
 }
 
-fn send(edit live: Schema, text: Str) -> Accepted { live.accept(parse_record(text)) }
+fn send(edit live: Schema, text: Str, source: Str = "web") -> Accepted {
+  live.accept(source, parse_record(text))
+}
 
 test "a value that fits its column needs no change" {
   var live = with_column("n", :int64)
@@ -44,4 +46,44 @@ test "a row is invalid if a cell has no column, is too wide, or is also in the o
 
   row.overflow["n"] = :null
   expect not with_column("n", :int64).is_valid(row)
+}
+
+// Sends each value as the field n, and returns the change that each one caused.
+fn changes_for(values: [Str]) -> List<Change?> {
+  var live = Schema.new(Policy { sightings: 3 })
+  values.map(value => send(edit live, "\{\"n\":{value}\}").changes.get("n"))
+}
+
+test "a field is admitted at its third sighting, with the narrowest type that holds all three" {
+  expect changes_for(["1", "2", "3", "4"]) == [none, none, :add(:int32), none]
+  expect changes_for(["1.5", "2", "3"]) == [none, none, :add(:float64)]
+  expect changes_for(["1", "5000000000", "3"]) == [none, none, :add(:int64)]
+  expect changes_for(["[]", `{"a":1}`, "[2]"]) == [none, none, :add(:json)]
+}
+
+test "a stray value or a null neither counts nor decides a column's type" {
+  stray = each(`"n/a"`, "null")
+  expect changes_for([stray, "1", "2", "3"]) == [none, none, none, :add(:int32)]
+  expect changes_for(["1", "2", stray, "3"]) == [none, none, none, :add(:int32)]
+}
+
+test "sightings are counted for each source, and a column is shared by all" {
+  var live = Schema.new(Policy { sightings: 2 })
+  for source in ["web", "app"] { expect send(edit live, `{"n":1}`, source).changes.is_empty() }
+  expect send(edit live, `{"n":2}`, "app").changes["n"] == :add(:int32)
+  expect send(edit live, `{"n":3}`, "kiosk").row.cells["n"] == :int32(3)
+}
+
+test "a record with more fields than the policy's memory still gets them admitted" {
+  var live = Schema.new(Policy { sightings: 3, memory: 1 })
+  text = `{"a":1,"b":2,"c":3,"d":4}`
+  for _ in 0..2 { _ = send(edit live, text) }
+  expect send(edit live, text).changes.keys() == ["a", "b", "c", "d"]
+}
+
+test "one source's flood erases only its own sightings" {
+  var live = Schema.new(Policy { sightings: 2, memory: 5 })
+  for source in ["web", "careless"] { _ = send(edit live, `{"n":1}`, source) }
+  for i in 0..10 { _ = send(edit live, "\{\"junk {i}\":1\}", "careless") }
+  expect live.sightings("careless", "n", :int32) == 0 and live.sightings("web", "n", :int32) == 1
 }

@@ -58,6 +58,10 @@ internal fn ColumnType.cell_or_wider(self, value: Value) -> Cell? {
   narrowest.cell_for(value)
 }
 
+internal fn has_type(value: Value) -> Bool {
+  ColumnType.all.any(column_type => column_type.holds(value))
+}
+
 pub fn Cell.column_type(self) -> ColumnType {
   match self {
     :bool(_) => :bool

@@ -1,0 +1,13 @@
+// The limits that a caller puts on a schema's growth.
+
+pub type Positive = Int where it >= 1
+
+pub data Policy {
+  // A field gets a column when one source has sent it this many times, with values that one type
+  // holds.
+  sightings: Positive,
+
+  // A field's sightings may be forgotten once its source has sent this many other unfamiliar fields
+  // since the last one.
+  memory: Positive = 10_000,
+}

@@ -1,0 +1,41 @@
+// Counts how often one source has sent each field that has no column, in bounded memory.
+
+import ./cell { ColumnType }
+import ./record { Value }
+
+must only panic explicitly
+
+const type_count = ColumnType.all.size
+
+// For each column type, how many of a field's values it could have held. Counting by type keeps one
+// stray value from deciding what a column will be.
+type Tally = [Size; type_count]
+
+// A field moves to `recent` whenever it's seen, and `older` is dropped when `recent` fills up. So a
+// flood of one-off names is forgotten, and doesn't keep out a field that's still being sent.
+internal type Sightings { recent: Map<Text, Tally> = Map(), older: Map<Text, Tally> = Map() }
+
+internal fn Sightings.new() -> Sightings { Sightings {} }
+
+internal fn Sightings.count(self, name: Str, column_type: ColumnType) -> Size {
+  @tally(name)[Int(column_type)]
+}
+
+internal fn Sightings.note(edit self, name: Str, value: Value) {
+  var tally = @tally(name)
+  for column_type in ColumnType.all {
+    if column_type.holds(value) { tally[Int(column_type)] += 1 }
+  }
+
+  @recent[name] = tally
+}
+
+// Call this only between records. Otherwise a record with more fields than `memory` would push out
+// its own sightings, and none of its fields could ever be admitted.
+internal fn Sightings.forget_stale(edit self, memory: Int) {
+  if @recent.size >= memory { @older = replace(edit @recent, Map()) }
+}
+
+fn Sightings.tally(self, name: Str) -> Tally {
+  @recent.get(name) else @older.get(name) else [0; type_count]
+}

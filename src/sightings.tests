@@ -1,0 +1,32 @@
+test "a value counts for each type that holds it" {
+  var seen = Sightings.new()
+  for text in ["1", "1.5", "5000000000", `"one"`] { seen.note("n", Value.parse(text)) }
+  expect ColumnType.all.map(column_type => seen.count("n", column_type)) == [0, 1, 2, 3, 1, 0]
+  expect seen.count("other", :int32) == 0
+}
+
+test "a flood of names takes bounded memory, and a steady field keeps its count" {
+  memory = 20
+  width = each(1, 7, 100)
+  var seen = Sightings.new()
+  for round in 0..200 {
+    seen.note("steady", :bool(true))
+    for i in 0..width { seen.note("junk {round} {i}", :bool(true)) }
+    seen.forget_stale(memory)
+    expect seen.recent.size + seen.older.size < 2 * memory + width + 1
+  }
+
+  expect seen.count("steady", :bool) == 200 and seen.count("junk 0 0", :bool) == 0
+}
+
+test "a field is remembered until `memory` others have been seen since" {
+  memory = 5
+  earlier = each(0..12)
+  var seen = Sightings.new()
+  for i in 0..earlier + memory {
+    seen.note("field {i}", :bool(true))
+    seen.forget_stale(memory)
+  }
+
+  expect seen.count("field {earlier}", :bool) == 1
+}
