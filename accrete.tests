@@ -1,7 +1,7 @@
 fn with_column(name: Str, column_type: ColumnType) -> Schema {
   var columns = Columns()
   columns[name] = Column { column_type }
-  Schema.new(Policy { sightings: 3 }, columns)
+  Schema.new(Policy { sightings: 3, quota: 10 }, columns)
 }
 
 fn send(edit live: Schema, text: Str, source: Str = "web") -> Accepted {
@@ -50,7 +50,7 @@ test "a row is invalid if a cell has no column, is too wide, or is also in the o
 
 // Sends each value as the field n, and returns the change that each one caused.
 fn changes_for(values: [Str]) -> List<Change?> {
-  var live = Schema.new(Policy { sightings: 3 })
+  var live = Schema.new(Policy { sightings: 3, quota: 10 })
   values.map(value => send(edit live, "\{\"n\":{value}\}").changes.get("n"))
 }
 
@@ -68,22 +68,48 @@ test "a stray value or a null neither counts nor decides a column's type" {
 }
 
 test "sightings are counted for each source, and a column is shared by all" {
-  var live = Schema.new(Policy { sightings: 2 })
+  var live = Schema.new(Policy { sightings: 2, quota: 10 })
   for source in ["web", "app"] { expect send(edit live, `{"n":1}`, source).changes.is_empty() }
   expect send(edit live, `{"n":2}`, "app").changes["n"] == :add(:int32)
   expect send(edit live, `{"n":3}`, "kiosk").row.cells["n"] == :int32(3)
 }
 
 test "a record with more fields than the policy's memory still gets them admitted" {
-  var live = Schema.new(Policy { sightings: 3, memory: 1 })
+  var live = Schema.new(Policy { sightings: 3, quota: 10, memory: 1 })
   text = `{"a":1,"b":2,"c":3,"d":4}`
   for _ in 0..2 { _ = send(edit live, text) }
   expect send(edit live, text).changes.keys() == ["a", "b", "c", "d"]
 }
 
 test "one source's flood erases only its own sightings" {
-  var live = Schema.new(Policy { sightings: 2, memory: 5 })
+  var live = Schema.new(Policy { sightings: 2, quota: 10, memory: 5 })
   for source in ["web", "careless"] { _ = send(edit live, `{"n":1}`, source) }
   for i in 0..10 { _ = send(edit live, "\{\"junk {i}\":1\}", "careless") }
   expect live.sightings("careless", "n", :int32) == 0 and live.sightings("web", "n", :int32) == 1
+}
+
+test "a record can use up a quota, and its other new fields go to the overflow" {
+  var live = Schema.new(Policy { sightings: 1, quota: 2 })
+  accepted = send(edit live, `{"a":1,"b":2,"c":3}`)
+  expect accepted.changes.keys() == ["a", "b"] and accepted.reasons["c"] == :over_quota
+  expect live.quota_left("web") == 0 and live.quota_left("app") == 2
+}
+
+test "a source with no quota can still use and widen the columns that others add" {
+  var live = Schema.new(Policy { sightings: 1, quota: 0, quotas: Map.of_pairs([("app", 1)]) })
+  expect send(edit live, `{"n":1}`).reasons["n"] == :over_quota
+  expect send(edit live, `{"n":1}`, "app").changes["n"] == :add(:int32)
+  expect send(edit live, `{"n":1.5}`).changes["n"] == :widen(:float64)
+  expect live.columns["n"] == Column { column_type: :float64, added_by: "app" }
+}
+
+test "a restart doesn't refill a quota, and can't set one below what's been used" {
+  var live = Schema.new(Policy { sightings: 1, quota: 2 })
+  accepted = send(edit live, `{"a":1,"b":2}`)
+  restarted = Schema.new(live.policy, live.columns)
+  expect restarted.quota_left("web") == 0 and restarted.is_valid(accepted.row)
+  expect Schema.new(Policy { ..live.policy, quota: 5 }, live.columns).quota_left("web") == 3
+  expect Schema.new(Policy { ..live.policy, quota: 1 }, live.columns) fails QuotaTooLow {
+    source: "web",
+  }
 }

@@ -4,7 +4,9 @@ import ./cell { ColumnType }
 
 must only panic explicitly
 
-pub data Column { column_type: ColumnType }
+// `added_by` is the source whose quota the column counts against, or none if the caller declared
+// it.
+pub data Column { column_type: ColumnType, added_by: Text? = none }
 
 // A table's columns by name, in the order that they were added.
 pub type Columns = Map<Text, Column>
@@ -18,17 +20,43 @@ internal fn change_to(columns: Columns, name: Str, wanted: ColumnType) -> Change
   if column.column_type == wanted { none } else { :widen(wanted) }
 }
 
-internal fn apply(edit columns: Columns, changes: Map<Text, Change>) {
+// Makes a source's changes, and returns how many columns that added.
+internal fn apply(edit columns: Columns, source: Str, changes: Map<Text, Change>) -> Size {
   proved require can_apply(columns, changes)
 
-  claim is_changed_by(old columns, columns, changes)
+  claim is_changed_by(old columns, columns, source, changes) and result == additions(changes)
+  claim every other: Text {
+    count_added_by(columns, other)
+      == count_added_by(old columns, other) + if other == source { result } else { 0 }
+  }
 
+  var added = 0
   for name, change in changes {
+    invariant every other: Text {
+      if _rest.has(other) {
+        columns.get(other) == (old columns).get(other)
+      } else {
+        is_change((old columns).get(other), columns.get(other), source, changes.get(other))
+      }
+    }
+
+    invariant added
+      == changes.values()[..changes.size - _rest.size()].count(each => each is :add(_))
+    invariant every other: Text {
+      count_added_by(columns, other)
+        == count_added_by(old columns, other) + if other == source { added } else { 0 }
+    }
+
     match change {
-      :add(column_type) => columns[name] = Column { column_type }
+      :add(column_type) => {
+        columns[name] = Column { column_type, added_by: source }
+        added += 1
+      }
       :widen(column_type) => columns[name].column_type = column_type
     }
   }
+
+  added
 }
 
 // Only new names are added, and only existing columns are widened, each to a type that's wider.
@@ -42,12 +70,30 @@ pub spec fn can_apply(columns: Columns, changes: Map<Text, Change>) -> Bool {
 }
 
 // The changes are the whole difference between two sets of columns.
-pub spec fn is_changed_by(before: Columns, after: Columns, changes: Map<Text, Change>) -> Bool {
+pub spec fn is_changed_by(
+  before: Columns,
+  after: Columns,
+  source: Str,
+  changes: Map<Text, Change>,
+) -> Bool {
   every name: Text {
-    match changes.get(name) {
-      some(:add(column_type)) => after.get(name) == Column { column_type }
-      some(:widen(column_type)) => after.get(name) == Column { column_type }
-      none => after.get(name) == before.get(name)
-    }
+    is_change(before.get(name), after.get(name), source, changes.get(name))
   }
+}
+
+spec fn is_change(before: Column?, after: Column?, source: Str, change: Change?) -> Bool {
+  match change {
+    some(:add(column_type)) => after == Column { column_type, added_by: source }
+    some(:widen(column_type)) => before is some(column)
+      and after == Column { ..column, column_type }
+    none => after == before
+  }
+}
+
+pub spec fn count_added_by(columns: Columns, source: Str) -> Int {
+  columns.values().count(column => column.added_by == source)
+}
+
+pub spec fn additions(changes: Map<Text, Change>) -> Int {
+  changes.values().count(change => change is :add(_))
 }

@@ -7,7 +7,15 @@ pub data Policy {
   // holds.
   sightings: Positive,
 
+  // How many columns each source may ever add.
+  quota: Size,
+
+  // The sources that have a quota of their own, in place of `quota`.
+  quotas: Map<Text, Size> = Map(),
+
   // A field's sightings may be forgotten once its source has sent this many other unfamiliar fields
   // since the last one.
   memory: Positive = 10_000,
 }
+
+pub fn Policy.quota_of(self, source: Str) -> Size { @quotas.get(source) else @quota }

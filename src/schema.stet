@@ -1,7 +1,9 @@
 // The live schema, which decides where each field of a record goes.
 
 import ./cell { Cell, ColumnType, has_type }
-import ./column { Change, Columns, apply, can_apply, change_to, is_changed_by }
+import ./column {
+  Change, Columns, additions, apply, can_apply, change_to, count_added_by, is_changed_by,
+}
 import ./policy { Policy }
 import ./record { Record, Value }
 import ./row { Row }
@@ -13,7 +15,12 @@ pub type Schema {
   pub readonly policy: Policy,
   pub readonly columns: Columns,
   seen: Map<Text, Sightings> = Map(),  // By source.
+  added: Map<Text, Size>,  // By source. This saves counting the columns for each record.
 }
+  claim every source: Text { count_added_by(@columns, source) <= @policy.quota_of(source) }
+  claim every source: Text {
+    count_added_by(@columns, source) == (@added.get(source) else 0)
+  }
   claim every method {
     every row: Row {
       if (old self).is_valid(row) { @is_valid(row) }
@@ -32,13 +39,51 @@ pub type Reason =
   | untyped     // No type holds the value: it's null, or a number that would be rounded.
   | conflict    // The field's column can't hold the value, even by widening.
   | unfamiliar  // The source hasn't sent the field often enough yet.
+  | over_quota  // The field would get a column, but the source has used up its quota.
 
 type Placement = cell(Cell) | overflow(Reason)
 
-pub fn Schema.new(take policy: Policy, take columns: Columns = Map()) -> Schema {
-  claim identical(result.columns, old columns)
+// A policy allows a source fewer columns than it has already added.
+pub data QuotaTooLow { source: Text }
 
-  Schema { policy, columns }
+pub QuotaTooLow is Shown {
+  fn text(self) -> LogLine {
+    "{@source} has already added more columns than its quota allows"
+  }
+}
+
+// To carry on after a restart, or under another policy, pass the columns that the table has now.
+// They still count against their sources' quotas. Sightings start again from zero.
+pub fn Schema.new(take policy: Policy, take columns: Columns = Map()) -> Schema fails QuotaTooLow {
+  claim succeeds == every source: Text {
+    count_added_by(old columns, source) <= (old policy).quota_of(source)
+  }
+
+  claim if succeeds {
+    identical(result.policy, old policy) and identical(result.columns, old columns)
+  }
+
+  var added = Map<Text, Size>()
+  for at, column in columns.values() {
+    invariant every source: Text {
+      (added.get(source) else 0) == columns.values()[..at].count(each => each.added_by == source)
+    }
+
+    if column.added_by is some(source) { added.get_or_insert(source, 0) += 1 }
+  }
+
+  for source, count in added {
+    if count > policy.quota_of(source) { fail QuotaTooLow { source } }
+  }
+
+  Schema { policy, columns, added }
+}
+
+// How many more columns a source may add.
+pub fn Schema.quota_left(self, source: Str) -> Size {
+  claim result == @policy.quota_of(source) - count_added_by(@columns, source)
+
+  @policy.quota_of(source) - (@added.get(source) else 0)
 }
 
 // Whether each of a row's cells has a column that it fits in, and no field is stored twice.
@@ -59,10 +104,11 @@ pub fn Schema.sightings(self, source: Str, name: Str, column_type: ColumnType) -
 pub fn Schema.accept(edit self, source: Str, record: Record) -> Accepted {
   claim result.row.stores(record) and @is_valid(result.row) and matches(result.row, @columns)
   claim can_apply(old @columns, result.changes)
-  claim is_changed_by(old @columns, @columns, result.changes)
+  claim is_changed_by(old @columns, @columns, source, result.changes)
 
   accepted = @examine(source, record)
-  apply(edit @columns, accepted.changes)
+  count = apply(edit @columns, source, accepted.changes)
+  if count > 0 { @added.get_or_insert(source, 0) += count }
   @note_sightings(source, accepted.row.overflow)
   accepted
 }
@@ -70,17 +116,20 @@ pub fn Schema.accept(edit self, source: Str, record: Record) -> Accepted {
 // Returns what `accept` would, without changing anything.
 pub fn Schema.examine(self, source: Str, record: Record) -> Accepted {
   claim result.row.stores(record) and result.suits(@columns)
+  claim additions(result.changes) <= @quota_left(source)
 
-  var accepted = Accepted {}
+  var accepted = Accepted {}, quota_left = @quota_left(source)
   for name, value in record {
     invariant accepted.suits(@columns)
+    invariant quota_left + additions(accepted.changes) == @quota_left(source)
     invariant every other: Text {
       identical(accepted.row.get(other), if _rest.has(other) { none } else { record.get(other) })
     }
 
-    match @place(source, name, value) {
+    match @place(source, name, value, has_quota: quota_left > 0) {
       :cell(cell) => {
         if change_to(@columns, name, cell.column_type()) is some(change) {
+          if change is :add(_) { quota_left -= 1 }
           accepted.changes[name] = change
         }
 
@@ -96,7 +145,16 @@ pub fn Schema.examine(self, source: Str, record: Record) -> Accepted {
   accepted
 }
 
-fn Schema.place(self, source: Str, name: Str, value: Value) -> Placement {
+fn Schema.place(self, source: Str, name: Str, value: Value, has_quota: Bool) -> Placement {
+  claim if result is :cell(cell) { identical(cell.value(), value) }
+  claim if result is :cell(cell) {
+    if @columns.get(name) is some(column) {
+      column.column_type.fits_in(cell.column_type())
+    } else {
+      has_quota
+    }
+  }
+
   if not has_type(value) { return :overflow(:untyped) }
 
   if @columns.get(name) is some(column) {
@@ -106,7 +164,7 @@ fn Schema.place(self, source: Str, name: Str, value: Value) -> Placement {
 
   for column_type in ColumnType.all {
     if @is_familiar(source, name, column_type) and column_type.cell_for(value) is some(cell) {
-      return :cell(cell)
+      return if has_quota { :cell(cell) } else { :overflow(:over_quota) }
     }
   }
 
