@@ -27,6 +27,7 @@ pub type Positive = policy.Positive
 pub type Schema = schema.Schema
 pub type Accepted = schema.Accepted
 pub type Reason = schema.Reason
+pub type Rejected = schema.Rejected
 pub type QuotaTooLow = schema.QuotaTooLow
 
 // Reads a JSON object as a record. No number is rounded. Fails if that would lose anything, as a

@@ -113,3 +113,34 @@ test "a restart doesn't refill a quota, and can't set one below what's been used
     source: "web",
   }
 }
+
+test "a record with too much overflow is rejected, and changes nothing" {
+  var live = Schema.new(Policy { sightings: 2, quota: 10, max_overflow: 2 })
+  for text in [`{"n":1}`, `{"n":2,"m":1}`] { _ = send(edit live, text) }
+  before = copy live
+
+  // It would have widened n, admitted m and counted a sighting of each of the others.
+  expect send(edit live, `{"n":1.5,"m":2,"a":1,"b":1,"c":1}`) fails Rejected {
+    overflow: 3,
+    max_overflow: 2,
+  }
+
+  expect live.columns == before.columns and live.quota_left("web") == 9
+  expect live.sightings("web", "m", :int32) == 1 and live.sightings("web", "a", :int32) == 0
+
+  expect send(edit live, `{"n":1.5,"m":2,"a":1,"b":1}`).changes.values()
+    == [:widen(:float64), :add(:int32)]
+}
+
+data TableLocked {}
+
+test "if the caller can't make a change, it's asked for again with the next record" {
+  var live = Schema.new(Policy { sightings: 1, quota: 1 })
+  record = parse_record(`{"n":1}`)
+  expect live.accept_with("web", record, _ => fail TableLocked {}) fails TableLocked {}
+  expect live.columns.is_empty() and live.quota_left("web") == 1
+
+  var saved = List<Accepted>()
+  accepted = live.accept_with("web", record, each => saved.push(each))
+  expect saved == [accepted] and accepted.changes["n"] == :add(:int32)
+}

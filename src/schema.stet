@@ -43,6 +43,15 @@ pub type Reason =
 
 type Placement = cell(Cell) | overflow(Reason)
 
+// A record would have put more fields in the overflow than the policy allows.
+pub data Rejected { overflow: Size, max_overflow: Size }
+
+pub Rejected is Shown {
+  fn text(self) -> LogLine {
+    "{@overflow} of the record's fields would overflow, and max_overflow is {@max_overflow}"
+  }
+}
+
 // A policy allows a source fewer columns than it has already added.
 pub data QuotaTooLow { source: Text }
 
@@ -100,20 +109,38 @@ pub fn Schema.sightings(self, source: Str, name: Str, column_type: ColumnType) -
   @seen.get(source)?.count(name, column_type) else 0
 }
 
-// Works out how to store a record, and grows the schema to suit.
-pub fn Schema.accept(edit self, source: Str, record: Record) -> Accepted {
-  claim result.row.stores(record) and @is_valid(result.row) and matches(result.row, @columns)
-  claim can_apply(old @columns, result.changes)
-  claim is_changed_by(old @columns, @columns, source, result.changes)
+// Works out how to store a record, and grows the schema to suit. If storing it can fail, use
+// `accept_with`.
+pub fn Schema.accept(edit self, source: Str, record: Record) -> Accepted fails Rejected {
+  claim fails == (old self).rejects(source, record)
+  claim if fails { identical(self, old self) } else { @follows(old self, source, record, result) }
+
+  @accept_with(source, record, _ => {})
+}
+
+// Like `accept`, but first calls `save` to make the changes and store the row. If that fails, the
+// schema stays as it was, so it never has a column that the table lacks.
+pub fn Schema.accept_with<E>(
+  edit self,
+  source: Str,
+  record: Record,
+  save: fn(Accepted) fails E,
+) -> Accepted fails Rejected | E {
+  claim if fails { identical(self, old self) } else { @follows(old self, source, record, result) }
 
   accepted = @examine(source, record)
-  count = apply(edit @columns, source, accepted.changes)
-  if count > 0 { @added.get_or_insert(source, 0) += count }
-  @note_sightings(source, accepted.row.overflow)
+  overflow = accepted.row.overflow.size
+  if @policy.max_overflow is some(max_overflow) and overflow > max_overflow {
+    fail Rejected { overflow, max_overflow }
+  }
+
+  save(accepted)
+  @commit(source, accepted)
   accepted
 }
 
-// Returns what `accept` would, without changing anything.
+// Says where each field would go, without changing anything. It ignores `max_overflow`, so it can
+// explain why a record was rejected.
 pub fn Schema.examine(self, source: Str, record: Record) -> Accepted {
   claim result.row.stores(record) and result.suits(@columns)
   claim additions(result.changes) <= @quota_left(source)
@@ -176,6 +203,16 @@ fn Schema.is_familiar(self, source: Str, name: Str, column_type: ColumnType) -> 
   @sightings(source, name, column_type) + 1 >= @policy.sightings
 }
 
+// Every change to a schema is made through here, and it can't fail partway.
+fn Schema.commit(edit self, source: Str, accepted: Accepted) {
+  proved require can_apply(@columns, accepted.changes)
+  proved require additions(accepted.changes) <= @quota_left(source)
+
+  count = apply(edit @columns, source, accepted.changes)
+  if count > 0 { @added.get_or_insert(source, 0) += count }
+  @note_sightings(source, accepted.row.overflow)
+}
+
 fn Schema.note_sightings(edit self, source: Str, overflow: Record) {
   for name, value in overflow {
     if has_type(value) and not @columns.has(name) {
@@ -184,6 +221,28 @@ fn Schema.note_sightings(edit self, source: Str, overflow: Record) {
   }
 
   if edit @seen.get(source) is some(sightings) { sightings.forget_stale(@policy.memory) }
+}
+
+pub spec fn Schema.rejects(self, source: Str, record: Record) -> Bool {
+  @policy.max_overflow is some(limit) and @examine(source, record).row.overflow.size > limit
+}
+
+// This schema is what `before` became by accepting the record, and `accepted` says all that
+// changed.
+pub spec fn Schema.follows(
+  self,
+  before: Schema,
+  source: Str,
+  record: Record,
+  accepted: Accepted,
+) -> Bool {
+  accepted.row.stores(record)
+    and @is_valid(accepted.row)
+    and matches(accepted.row, @columns)
+    and can_apply(before.columns, accepted.changes)
+    and is_changed_by(before.columns, @columns, source, accepted.changes)
+    and @quota_left(source) == before.quota_left(source) - additions(accepted.changes)
+    and identical(@policy, before.policy)
 }
 
 // Each cell has exactly its column's type, so it can be inserted without a cast.
