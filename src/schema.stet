@@ -1,5 +1,7 @@
 // The live schema, which decides where each field of a record goes.
 
+part schema_specs
+
 import ./cell { Cell, ColumnType, has_type }
 import ./column {
   Change, Columns, additions, apply, can_apply, change_to, count_added_by, is_changed_by,
@@ -144,10 +146,12 @@ pub fn Schema.accept_with<E>(
 pub fn Schema.examine(self, source: Str, record: Record) -> Accepted {
   claim result.row.stores(record) and result.suits(@columns)
   claim additions(result.changes) <= @quota_left(source)
+  claim @justifies(source, result)
 
   var accepted = Accepted {}, quota_left = @quota_left(source)
   for name, value in record {
     invariant accepted.suits(@columns)
+    invariant @justifies(source, accepted)
     invariant quota_left + additions(accepted.changes) == @quota_left(source)
     invariant every other: Text {
       identical(accepted.row.get(other), if _rest.has(other) { none } else { record.get(other) })
@@ -181,6 +185,12 @@ fn Schema.place(self, source: Str, name: Str, value: Value, has_quota: Bool) -> 
       has_quota
     }
   }
+
+  claim if result is :cell(cell) and not @columns.has(name) {
+    @is_due(source, name, cell.column_type())
+  }
+
+  claim if result is :overflow(reason) { @is_reason(source, name, value, reason, has_quota) }
 
   if not has_type(value) { return :overflow(:untyped) }
 
@@ -221,43 +231,4 @@ fn Schema.note_sightings(edit self, source: Str, overflow: Record) {
   }
 
   if edit @seen.get(source) is some(sightings) { sightings.forget_stale(@policy.memory) }
-}
-
-pub spec fn Schema.rejects(self, source: Str, record: Record) -> Bool {
-  @policy.max_overflow is some(limit) and @examine(source, record).row.overflow.size > limit
-}
-
-// This schema is what `before` became by accepting the record, and `accepted` says all that
-// changed.
-pub spec fn Schema.follows(
-  self,
-  before: Schema,
-  source: Str,
-  record: Record,
-  accepted: Accepted,
-) -> Bool {
-  accepted.row.stores(record)
-    and @is_valid(accepted.row)
-    and matches(accepted.row, @columns)
-    and can_apply(before.columns, accepted.changes)
-    and is_changed_by(before.columns, @columns, source, accepted.changes)
-    and @quota_left(source) == before.quota_left(source) - additions(accepted.changes)
-    and identical(@policy, before.policy)
-}
-
-// Each cell has exactly its column's type, so it can be inserted without a cast.
-pub spec fn matches(row: Row, columns: Columns) -> Bool {
-  every name, cell in row.cells { columns.get(name)?.column_type == cell.column_type() }
-}
-
-// The changes are just those that the row's cells need, and no field is stored twice.
-pub spec fn Accepted.suits(self, columns: Columns) -> Bool {
-  can_apply(columns, @changes) and every name: Text {
-    if @row.cells.get(name) is some(cell) {
-      @changes.get(name) == change_to(columns, name, cell.column_type())
-        and not @row.overflow.has(name)
-    } else {
-      not @changes.has(name)
-    }
-  }
 }

@@ -1,0 +1,77 @@
+// The terms that a Schema's claims are written in.
+
+part of schema
+
+pub spec fn Schema.rejects(self, source: Str, record: Record) -> Bool {
+  @policy.max_overflow is some(limit) and @examine(source, record).row.overflow.size > limit
+}
+
+// This schema is what `before` became by accepting the record, and `accepted` says all that
+// changed.
+pub spec fn Schema.follows(
+  self,
+  before: Schema,
+  source: Str,
+  record: Record,
+  accepted: Accepted,
+) -> Bool {
+  accepted.row.stores(record)
+    and @is_valid(accepted.row)
+    and matches(accepted.row, @columns)
+    and can_apply(before.columns, accepted.changes)
+    and is_changed_by(before.columns, @columns, source, accepted.changes)
+    and @quota_left(source) == before.quota_left(source) - additions(accepted.changes)
+    and before.justifies(source, accepted)
+    and identical(@policy, before.policy)
+}
+
+// No column is added early, and no value is diverted without a true reason.
+pub spec fn Schema.justifies(self, source: Str, accepted: Accepted) -> Bool {
+  has_quota = additions(accepted.changes) < @quota_left(source)
+  (every name, change in accepted.changes {
+    if change is :add(column_type) { @is_due(source, name, column_type) }
+  })
+    and every name, value in accepted.row.overflow {
+      accepted.reasons.get(name) is some(reason)
+        and @is_reason(source, name, value, reason, has_quota)
+    }
+}
+
+spec fn Schema.is_due(self, source: Str, name: Str, column_type: ColumnType) -> Bool {
+  @sightings(source, name, column_type) >= @policy.sightings - 1
+}
+
+spec fn Schema.is_reason(
+  self,
+  source: Str,
+  name: Str,
+  value: Value,
+  reason: Reason,
+  has_quota: Bool,
+) -> Bool {
+  is_due = any each: ColumnType { each.holds(value) and @is_due(source, name, each) }
+  match reason {
+    :untyped => every each: ColumnType { not each.holds(value) }
+    :conflict => @columns.get(name) is some(column)
+      and every each: ColumnType { not (column.column_type.fits_in(each) and each.holds(value)) }
+    :unfamiliar => not @columns.has(name) and not is_due
+    :over_quota => not @columns.has(name) and is_due and not has_quota
+  }
+}
+
+// Each cell has exactly its column's type, so it can be inserted without a cast.
+pub spec fn matches(row: Row, columns: Columns) -> Bool {
+  every name, cell in row.cells { columns.get(name)?.column_type == cell.column_type() }
+}
+
+// The changes are just those that the row's cells need, and no field is stored twice.
+pub spec fn Accepted.suits(self, columns: Columns) -> Bool {
+  can_apply(columns, @changes) and every name: Text {
+    if @row.cells.get(name) is some(cell) {
+      @changes.get(name) == change_to(columns, name, cell.column_type())
+        and not @row.overflow.has(name)
+    } else {
+      not @changes.has(name)
+    }
+  }
+}
