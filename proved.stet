@@ -1,0 +1,58 @@
+// Laws about a whole stream of records. This file is only here for its proofs.
+
+import ./src/column { additions }
+import ./src/record { Record }
+import ./src/row { Row }
+import ./src/schema { Accepted, Schema }
+
+pub data Arrival { source: Text, record: Record, save_fails: Bool }
+
+data NotSaved {}
+
+// Whatever arrives after a record, its row is still valid and still rebuilds it.
+pub fn rows_outlast_growth(edit schema: Schema, first: Arrival, later: [Arrival]) -> Row? {
+  claim if result is some(row) { schema.is_valid(row) }
+  claim if result is some(row) and row.rebuild() returns rebuilt {
+    every name: Text { identical(rebuilt.get(name), first.record.get(name)) }
+  }
+
+  accepted = try receive(edit schema, first)
+  for arrival in later {
+    invariant schema.is_valid(accepted.row)
+
+    _ = receive(edit schema, arrival)
+  }
+
+  accepted.row
+}
+
+// This counts what the caller is told to add, and doesn't rely on the schema's own bookkeeping.
+pub fn additions_stay_within_quota(
+  edit schema: Schema,
+  source: Str,
+  stream: [Arrival],
+) -> ProofOnly<Bool> {
+  claim result
+
+  spec quota = schema.policy.quotas.get(source) else schema.policy.quota
+  spec var added = 0
+  for arrival in stream {
+    invariant added + schema.quota_left(source) <= quota
+
+    if receive(edit schema, arrival) is some(accepted) and arrival.source == source {
+      spec added += additions(accepted.changes)
+    }
+  }
+
+  proof_only(added <= quota)
+}
+
+fn receive(edit schema: Schema, arrival: Arrival) -> Accepted? {
+  claim if result is none { identical(schema, old schema) }
+
+  schema.accept_with(arrival.source, arrival.record, _ => {
+    if arrival.save_fails { fail NotSaved {} }
+  }) catch _ {
+    return none
+  }
+}
