@@ -1,0 +1,18 @@
+import system { FakeLog, FakeStdout }
+
+test "the demo adds, widens, diverts and rejects" {
+  var stdout = FakeStdout.new()
+  code = with Console = edit stdout, Log = FakeLog.new() { main() }
+  expect code == 0
+  expect stdout.out.utf8_lossy()
+    .lines()
+    .has(
+      each(
+        "  add column price as int32",
+        "  widen column price to float64",
+        `  insert (item="pie") with overflow {"price":"free"}`,
+        "  divert u3: over_quota",
+        "  rejected: 5 of the record's fields would overflow, and max_overflow is 4",
+      )
+    )
+}
