@@ -90,3 +90,8 @@ pub proof fn casting_keeps_the_value(n: i32) {
   claim identical(Cell.int64(n).value(), Cell.int32(n).value())
   claim identical(Cell.float64(F64(Int(n))).value(), Cell.int32(n).value())
 }
+
+// Without this, a type that refused every value would meet the claims above.
+pub proof fn each_type_holds_all_of_its_cells(cell: Cell) {
+  claim identical(cell.column_type().cell_for(cell.value()), some(cell))
+}
