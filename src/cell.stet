@@ -95,3 +95,9 @@ pub proof fn casting_keeps_the_value(n: i32) {
 pub proof fn each_type_holds_all_of_its_cells(cell: Cell) {
   claim identical(cell.column_type().cell_for(cell.value()), some(cell))
 }
+
+// And without this, so would a column that never widened.
+pub proof fn int32_widens_for_any_int_or_float(n: Int, x: Finite) {
+  claim ColumnType.int32.cell_or_wider(:number(Number.from_int(n))) is not none
+  claim ColumnType.int32.cell_or_wider(:number(Number.from_float(x))) is not none
+}
