@@ -1,4 +1,5 @@
-// A schema that grows safely as unfamiliar records arrive.
+// A schema that grows safely as unfamiliar records arrive. Make a Schema from a Policy, and pass
+// each record to its `accept` or `accept_with`, which say what to change and what to store.
 
 pub module
 
