@@ -132,6 +132,16 @@ test "a record with too much overflow is rejected, and changes nothing" {
     == [:widen(:float64), :add(:int32)]
 }
 
+test "a rejected record never reaches the caller's table" {
+  var live = Schema.new(Policy { sightings: 1, quota: 1, max_overflow: 0 })
+  var saved = List<Accepted>()
+
+  // Saving it would have added a column for a.
+  record = parse_record(`{"a":1,"b":2}`)
+  expect live.accept_with("web", record, each => saved.push(each)) fails Rejected { .. }
+  expect saved.is_empty()
+}
+
 data TableLocked {}
 
 test "if the caller can't make a change, it's asked for again with the next record" {

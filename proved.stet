@@ -1,13 +1,41 @@
-// Laws about a whole stream of records. This file is only here for its proofs.
+// Laws about what `save` is given, and about a whole stream of records. This file is only here for
+// its proofs.
 
 import ./src/column { additions }
 import ./src/record { Record }
 import ./src/row { Row }
-import ./src/schema { Accepted, Schema }
+import ./src/schema { Accepted, Rejected, Schema }
 
 pub data Arrival { source: Text, record: Record, save_fails: Bool }
 
 data NotSaved {}
+
+pub type Outcome = accepted(Accepted) | rejected | not_saved
+
+// Returns how the call ended, and all that `save` was given. A claim on `accept_with` can't see
+// that, and it's what changes the caller's table.
+pub fn rejected_records_are_never_saved(
+  edit schema: Schema,
+  arrival: Arrival,
+) -> (Outcome, List<Accepted>) {
+  claim (result.0 is :rejected) == (old schema).rejects(arrival.source, arrival.record)
+  claim match result.0 {
+    :rejected => result.1.is_empty()
+    :not_saved => arrival.save_fails and result.1.size == 1
+    :accepted(accepted) =>
+      not arrival.save_fails and result.1.size == 1 and identical(result.1[0], accepted)
+  }
+
+  var given = List<Accepted>()
+  accepted = schema.accept_with(arrival.source, arrival.record, each => {
+    given.push(each)
+    if arrival.save_fails { fail NotSaved {} }
+  }) catch failure {
+    return (if failure is Rejected(_) { :rejected } else { :not_saved }, given)
+  }
+
+  (:accepted(accepted), given)
+}
 
 // Whatever arrives after a record, its row is still valid and still rebuilds it.
 pub fn rows_outlast_growth(edit schema: Schema, first: Arrival, later: [Arrival]) -> Row? {

@@ -112,7 +112,7 @@ fn check_stream(policy: Policy, stream: [Arrival]) {
     var next = copy model
     outcome = next.accept(arrival)
     if policy.max_overflow is some(limit) and outcome.reasons.size > limit {
-      expect schema.accept(source, record) fails Rejected { .. }
+      expect schema.accept_with(source, record, each => database.save(each)) fails Rejected { .. }
     } else if arrival.save_fails {
       expect schema.accept_with(source, record, _ => fail NotSaved {}) fails NotSaved {}
     } else {
@@ -121,6 +121,10 @@ fn check_stream(policy: Policy, stream: [Arrival]) {
       rows.push(accepted.row)
       model = next
     }
+
+    expect database.rows.size == model.history.size
+    expect database.columns
+      == Map.of_pairs(schema.columns.map((name, column) => (name, column.column_type)))
   }
 
   for at, arrival in model.history {
