@@ -1,7 +1,10 @@
 // Runs generated streams through the package, a plain model of its rules, and a stand-in for the
 // caller's database.
 
-import accrete { Accepted, Cell, Change, ColumnType, Policy, Reason, Rejected, Row, Schema }
+import accrete {
+  Accepted, Cell, Change, Column, ColumnType, Columns, Policy, QuotaTooLow, Reason, Rejected, Row,
+  Schema,
+}
 import json
 import random
 
@@ -18,10 +21,30 @@ table Sample | text: Str              | held_by: Str {
 }
 
 type Source = web | app
-type Name = a | b | c | d
+type Name = a | b | c | d | e | f | g | h
+type Few = Int where 0 <= it <= 3
+type Several = Int where 1 <= it <= 4
 data Arrival { source: Source, fields: Map<Name, Sample>, save_fails: Bool }
 data Outcome { changes: Map<Text, Change> = Map(), reasons: Map<Text, Reason> = Map() }
 data NotSaved {}
+
+// A policy with numbers so small that a stream reaches them. With no `memory`, it has the default.
+data Limits {
+  sightings: Several,
+  quota: Few,
+  quotas: Map<Source, Few>,
+  max_overflow: Few?,
+  memory: Several?,
+}
+
+type Step = arrive(Arrival) | restart(Limits)
+
+fn Limits.policy(self) -> Policy {
+  var policy = Policy { sightings: @sightings, quota: @quota, max_overflow: @max_overflow }
+  for source, quota in @quotas { policy.quotas[source.name] = quota }
+  if @memory is some(memory) { policy.memory = memory }
+  policy
+}
 
 fn Sample.types(self) -> List<ColumnType> { @held_by.words().filter_map(ColumnType.from_name) }
 
@@ -29,10 +52,14 @@ fn Arrival.json(self) -> Text {
   "\{{@fields.map((name, sample) => "\"{name.name}\":{sample.text}").join(",")}\}"
 }
 
-// It keeps no counts, and searches all that it has accepted instead.
+// A value that was diverted for want of a column. `at` is its record's place in the history.
+data Sighting { at: Int, source: Source, name: Name, sample: Sample, is_forgotten: Bool = false }
+
+// It keeps no counts, and searches all that it has seen instead.
 type Model {
-  policy: Policy,
+  limits: Limits,
   history: List<Arrival> = [],
+  seen: List<Sighting> = [],  // Since the last restart.
   columns: Map<Name, ColumnType> = Map(),
   adders: List<Source> = [],
 }
@@ -52,15 +79,19 @@ fn Model.accept(edit self, arrival: Arrival) -> Outcome {
         outcome.reasons[name.name] = :conflict
       }
     } else {
-      due = types.filter(each => @sightings(arrival.source, name, each) >= @policy.sightings)
+      due = types.filter(each => @sightings(arrival.source, name, each) + 1 >= @limits.sightings)
       if due.is_empty() {
         outcome.reasons[name.name] = :unfamiliar
-      } else if @adders.count(each => each == arrival.source) == @policy.quota {
+      } else if @quota_left(arrival.source) == 0 {
         outcome.reasons[name.name] = :over_quota
       } else {
         @columns[name] = due[0]
         @adders.push(arrival.source)
         outcome.changes[name.name] = :add(due[0])
+      }
+
+      if not @columns.has(name) {
+        @seen.push(Sighting { at: @history.size, source: arrival.source, name, sample })
       }
     }
   }
@@ -68,25 +99,43 @@ fn Model.accept(edit self, arrival: Arrival) -> Outcome {
   outcome
 }
 
+fn Model.quota_left(self, source: Source) -> Int {
+  (@limits.quotas.get(source) else @limits.quota) - @adders.count(each => each == source)
+}
+
+fn Model.remembered(self, source: Source, name: Name) -> List<Sighting> {
+  @seen.filter(each => each.source == source and each.name == name and not each.is_forgotten)
+}
+
 fn Model.sightings(self, source: Source, name: Name, column_type: ColumnType) -> Int {
-  @history.count(each => {
-    each.source == source
-      and each.fields.get(name) is some(sample)
-      and sample.types().has(column_type)
-  })
+  @remembered(source, name).count(each => each.sample.types().has(column_type))
+}
+
+// A policy says when a field may be forgotten, and not when it must be. So the model forgets what
+// the schema has, after checking that it was allowed to.
+fn Model.forget(edit self, source: Source, name: Name) {
+  latest = @remembered(source, name).last()?.at else return
+  since = @seen.filter(each => each.source == source and each.at > latest)
+  expect Set.of(since.map(each => each.name)).size >= @limits.policy().memory
+
+  for edit each in @seen {
+    if each.source == source and each.name == name { each.is_forgotten = true }
+  }
 }
 
 // Like a strict database, it takes only cells of their column's exact type, casts the ones that it
 // has when a column widens, and keeps the overflow as JSON text.
-type Database { columns: Map<Text, ColumnType> = Map(), rows: List<SavedRow> = [] }
+type Database { columns: Columns = Map(), rows: List<SavedRow> = [] }
 data SavedRow { cells: Map<Text, Cell>, overflow: Text }
 
-fn Database.save(edit self, accepted: Accepted) {
+fn Database.save(edit self, source: Str, accepted: Accepted) {
   for name, change in accepted.changes {
     match change {
-      :add(column_type) => expect @columns.put(name, column_type) is none
+      :add(column_type) =>
+        expect @columns.put(name, Column { column_type, added_by: source }) is none
       :widen(wider) => {
-        expect @columns.put(name, wider) == :int32 and wider is :int64 | :float64
+        expect @columns[name].column_type == :int32 and wider is :int64 | :float64
+        @columns[name].column_type = wider
         for edit row in @rows {
           if row.cells.get(name) is some(:int32(n)) {
             row.cells[name] = if wider == :int64 { :int64(n) } else { :float64(F64(n)) }
@@ -96,72 +145,149 @@ fn Database.save(edit self, accepted: Accepted) {
     }
   }
 
-  expect accepted.row.cells.all((name, cell) => @columns.get(name) == cell.column_type())
+  expect accepted.row.cells.all(
+    (name, cell) => @columns.get(name)?.column_type == cell.column_type()
+  )
   @rows.push(SavedRow {
     cells: accepted.row.cells,
     overflow: accrete.encode_record(accepted.row.overflow),
   })
 }
 
-fn check_stream(policy: Policy, stream: [Arrival]) {
-  var schema = Schema.new(policy), model = Model { policy }, database = Database {}
-  var rows = List<Row>()
-  for arrival in stream {
-    source = arrival.source.name
-    record = accrete.parse_record(arrival.json())
-    var next = copy model
-    outcome = next.accept(arrival)
-    if policy.max_overflow is some(limit) and outcome.reasons.size > limit {
-      expect schema.accept_with(source, record, each => database.save(each)) fails Rejected { .. }
-    } else if arrival.save_fails {
-      expect schema.accept_with(source, record, _ => fail NotSaved {}) fails NotSaved {}
-    } else {
-      accepted = schema.accept_with(source, record, each => database.save(each))
-      expect Outcome { changes: accepted.changes, reasons: accepted.reasons } == outcome
-      rows.push(accepted.row)
-      model = next
-    }
+// The rarer things that a stream can reach.
+type Event = rejection | widening | own_quota_used_up | forgetting | restart | refused_restart
 
-    expect database.rows.size == model.history.size
-    expect database.columns
-      == Map.of_pairs(schema.columns.map((name, column) => (name, column.column_type)))
-  }
+type Run {
+  schema: Schema,
+  model: Model,
+  database: Database = Database {},
+  rows: List<Row> = [],
+  reached: Set<Event> = Set(),
+}
 
-  for at, arrival in model.history {
-    saved = database.rows[at]
-    loaded = Row { cells: saved.cells, overflow: accrete.parse_record(saved.overflow) }
-    for row in [rows[at], loaded] {
-      expect schema.is_valid(row)
-      expect json.normalize(accrete.encode_record(row.rebuild())) == json.normalize(arrival.json())
+fn Run.arrive(edit self, arrival: Arrival) {
+  source = arrival.source.name
+  record = accrete.parse_record(arrival.json())
+  var next = copy @model
+  outcome = next.accept(arrival)
+  examined = @schema.examine(source, record)
+  expect Outcome { changes: examined.changes, reasons: examined.reasons } == outcome
+
+  overflow = outcome.reasons.size
+  if @model.limits.max_overflow is some(max_overflow) and overflow > max_overflow {
+    expect @schema.accept_with(
+      source,
+      record,
+      each => @database.save(source, each),
+    ) fails Rejected { .. }
+    @reached.add(:rejection)
+  } else if arrival.save_fails {
+    expect @schema.accept_with(source, record, _ => fail NotSaved {}) fails NotSaved {}
+  } else {
+    expect @schema.accept_with(source, record, each => @database.save(source, each)) == examined
+    @rows.push(examined.row)
+    @model = next
+    if outcome.changes.any((_, change) => change is :widen(_)) { @reached.add(:widening) }
+    if outcome.reasons.values().has(:over_quota) and @model.limits.quotas.has(arrival.source) {
+      @reached.add(:own_quota_used_up)
     }
   }
 }
 
-type Few = Int where 0 <= it <= 3
+// Only what the database has survives. If the new limits are refused, the old schema carries on.
+fn Run.restart(edit self, limits: Limits) {
+  next = Model { ..@model, limits, seen: [] }
+  if Source.all.any(source => next.quota_left(source) < 0) {
+    expect Schema.new(limits.policy(), @database.columns) fails QuotaTooLow { .. }
+    @reached.add(:refused_restart)
+  } else {
+    @schema = Schema.new(limits.policy(), @database.columns)
+    @model = next
+    @reached.add(:restart)
+  }
+}
+
+fn Run.compare(edit self) {
+  expect @database.rows.size == @model.history.size and @database.columns == @schema.columns
+  for source in Source.all {
+    expect @schema.quota_left(source.name) == @model.quota_left(source)
+    for name in Name.all {
+      if @model.columns.has(name) { continue }
+      counts = ColumnType.all.map(each => @schema.sightings(source.name, name.name, each))
+      if counts.all(count => count == 0) { @model.forget(source, name) }
+      for at, each in ColumnType.all { expect counts[at] == @model.sightings(source, name, each) }
+    }
+  }
+
+  if @model.seen.any(each => each.is_forgotten) { @reached.add(:forgetting) }
+}
+
+fn check_stream(limits: Limits, stream: [Step]) -> Set<Event> {
+  var run = Run { schema: Schema.new(limits.policy()), model: Model { limits } }
+  for step in stream {
+    match step {
+      :arrive(arrival) => run.arrive(arrival)
+      :restart(next) => run.restart(next)
+    }
+
+    run.compare()
+  }
+
+  for at, arrival in run.model.history {
+    saved = run.database.rows[at]
+    loaded = Row { cells: saved.cells, overflow: accrete.parse_record(saved.overflow) }
+    for row in [run.rows[at], loaded] {
+      expect run.schema.is_valid(row)
+      expect json.normalize(accrete.encode_record(row.rebuild())) == json.normalize(arrival.json())
+      for name in Name.all {
+        expect (row.get(name.name)?.json() else "") == (arrival.fields.get(name)?.text else "")
+      }
+    }
+  }
+
+  run.reached
+}
 
 test "any stream agrees with the model, and is rebuilt from the database" (
-  extra_sightings: Few,
-  quota: Few,
-  max_overflow: Few?,
-  stream: List<Arrival>,
+  limits: Limits,
+  stream: List<Step>,
 ) {
-  check_stream(Policy { sightings: 1 + extra_sightings, quota, max_overflow }, stream)
+  _ = check_stream(limits, stream)
 }
 
-// Generated streams are mostly too short to admit a field and then widen it.
-test "long streams do too" {
-  var rng = random.new(each(0..200))
-  stream = List.filled_by(80, _ => Arrival {
+fn random_limits(edit rng: random.Rng) -> Limits {
+  Limits {
+    sightings: 1 + rng.below(4),
+    quota: 1 + rng.below(3),
+    quotas: Map.of(Source.all.filter(_ => rng.below(2) == 0), source => (source, rng.below(4))),
+    max_overflow: if rng.below(3) > 0 { 3 } else { none },
+    memory: if rng.below(3) > 0 { 1 + rng.below(4) } else { none },
+  }
+}
+
+fn random_step(edit rng: random.Rng) -> Step {
+  if rng.below(25) == 0 { return :restart(random_limits(edit rng)) }
+
+  :arrive(Arrival {
     source: Source.all[rng.below(Source.all.size)],
     fields: Map.of(
-      Name.all.filter(_ => rng.below(3) > 0),
+      Name.all.filter(_ => rng.below(3) == 0),
       name => (name, Sample.all[rng.below(1 + rng.below(Sample.all.size))]),
     ),
     save_fails: rng.below(10) == 0,
   })
+}
 
-  check_stream(
-    Policy { sightings: 1 + rng.below(4), quota: 1 + rng.below(3), max_overflow: 3 },
-    stream,
-  )
+fn check_long_stream(seed: Size) -> Set<Event> {
+  var rng = random.new(seed)
+  limits = random_limits(edit rng)
+  check_stream(limits, List.filled_by(80, _ => random_step(edit rng)))
+}
+
+// Generated streams are mostly too short to admit a field and then widen it.
+test "long streams do too" { _ = check_long_stream(each(0..200)) }
+
+test "each of the rarer events is in at least a fifth of the long streams" {
+  runs = List.filled_by(30, seed => check_long_stream(seed))
+  expect Event.all.filter(event => runs.count(reached => reached.has(event)) < 6) == []
 }
