@@ -1,10 +1,12 @@
 // Laws about what `save` is given, and about a whole stream of records. This file is only here for
 // its proofs.
 
-import ./src/column { additions }
+import ./src/cell { ColumnType }
+import ./src/column { Columns, additions }
+import ./src/policy { Policy }
 import ./src/record { Record }
 import ./src/row { Row }
-import ./src/schema { Accepted, Rejected, Schema }
+import ./src/schema { Accepted, Rejected, Schema, sends }
 
 pub data Arrival { source: Text, record: Record, save_fails: Bool }
 
@@ -73,6 +75,37 @@ pub fn additions_stay_within_quota(
   }
 
   proof_only(added <= quota)
+}
+
+// A column is only added once its source has really sent the field often enough, with values that
+// the column's type holds. This counts the accepted records, and doesn't rely on the schema's
+// counts.
+pub fn no_column_is_added_early(
+  policy: Policy,
+  columns: Columns,
+  source: Str,
+  name: Str,
+  column_type: ColumnType,
+  stream: [Arrival],
+) -> ProofOnly<Bool> {
+  claim if succeeds { result }
+
+  var schema = Schema.new(policy, columns)
+  spec var sent = 0
+  spec var was_early = false
+  for arrival in stream {
+    invariant identical(schema.policy, policy)
+    invariant schema.sightings(source, name, column_type) <= sent
+    invariant not was_early
+
+    if receive(edit schema, arrival) is some(accepted) and arrival.source == source {
+      spec sent += if sends(arrival.record, name, column_type) { 1 } else { 0 }
+      spec was_early =
+        was_early or (accepted.changes.get(name) == :add(column_type) and sent < policy.sightings)
+    }
+  }
+
+  proof_only(not was_early)
 }
 
 fn receive(edit schema: Schema, arrival: Arrival) -> Accepted? {

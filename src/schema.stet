@@ -74,6 +74,10 @@ pub fn Schema.new(take policy: Policy, take columns: Columns = Map()) -> Schema 
     identical(result.policy, old policy) and identical(result.columns, old columns)
   }
 
+  claim if succeeds {
+    every source: Text, name: Text, each: ColumnType { result.sightings(source, name, each) == 0 }
+  }
+
   var added = Map<Text, Size>()
   for at, column in columns.values() {
     invariant every source: Text {
@@ -116,6 +120,7 @@ pub fn Schema.sightings(self, source: Str, name: Str, column_type: ColumnType) -
 pub fn Schema.accept(edit self, source: Str, record: Record) -> Accepted fails Rejected {
   claim fails == (old self).rejects(source, record)
   claim if fails { identical(self, old self) } else { @follows(old self, source, record, result) }
+  claim if succeeds { @has_counted(old self, source, record) }
 
   @accept_with(source, record, _ => {})
 }
@@ -129,6 +134,7 @@ pub fn Schema.accept_with<E>(
   save: fn(Accepted) fails E,
 ) -> Accepted fails Rejected | E {
   claim if fails { identical(self, old self) } else { @follows(old self, source, record, result) }
+  claim if succeeds { @has_counted(old self, source, record) }
 
   accepted = @examine(source, record)
   overflow = accepted.row.overflow.size
@@ -224,7 +230,24 @@ fn Schema.commit(edit self, source: Str, accepted: Accepted) {
 }
 
 fn Schema.note_sightings(edit self, source: Str, overflow: Record) {
+  claim @has_counted(old self, source, overflow)
+
   for name, value in overflow {
+    invariant every other: Text, field: Text, each: ColumnType {
+      is_counted = other == source
+        and not _rest.has(field)
+        and sends(overflow, field, each)
+        and not @columns.has(field)
+      @sightings(other, field, each)
+        == (old self).sightings(other, field, each) + if is_counted { 1 } else { 0 }
+    }
+
+    invariant every field: Text, each: ColumnType {
+      if not _rest.has(field) and sends(overflow, field, each) and not @columns.has(field) {
+        @is_recent(source, field)
+      }
+    }
+
     if has_type(value) and not @columns.has(name) {
       @seen.get_or_insert(source, Sightings.new()).note(name, value)
     }

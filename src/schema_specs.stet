@@ -25,6 +25,29 @@ pub spec fn Schema.follows(
     and identical(@policy, before.policy)
 }
 
+// Whether a record has this field, with a value that the type holds.
+pub spec fn sends(record: Record, name: Str, column_type: ColumnType) -> Bool {
+  record.get(name) is some(value) and column_type.holds(value)
+}
+
+// Each field of the record that has no column was counted once, for this source alone. Any other
+// count is as it was, unless it's this source's and has been forgotten.
+pub spec fn Schema.has_counted(self, before: Schema, source: Str, record: Record) -> Bool {
+  every other: Text, name: Text, each: ColumnType {
+    earlier = before.sightings(other, name, each)
+    count = @sightings(other, name, each)
+    if other == source and sends(record, name, each) and not @columns.has(name) {
+      count == earlier + 1
+    } else {
+      count == earlier or (other == source and count == 0)
+    }
+  }
+}
+
+spec fn Schema.is_recent(self, source: Str, name: Str) -> Bool {
+  @seen.get(source) is some(sightings) and sightings.is_recent(name)
+}
+
 // No column is added early, and no value is diverted without a true reason.
 pub spec fn Schema.justifies(self, source: Str, accepted: Accepted) -> Bool {
   has_quota = additions(accepted.changes) < @quota_left(source)

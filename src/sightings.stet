@@ -22,6 +22,15 @@ internal fn Sightings.count(self, name: Str, column_type: ColumnType) -> Size {
 }
 
 internal fn Sightings.note(edit self, name: Str, value: Value) {
+  claim every other: Text, each: ColumnType {
+    @count(other, each)
+      == (old self).count(other, each) + if other == name and each.holds(value) { 1 } else { 0 }
+  }
+
+  claim every other: Text {
+    @is_recent(other) == (other == name or (old self).is_recent(other))
+  }
+
   var tally = @tally(name)
   for column_type in ColumnType.all {
     if column_type.holds(value) { tally[Int(column_type)] += 1 }
@@ -33,9 +42,16 @@ internal fn Sightings.note(edit self, name: Str, value: Value) {
 // Call this only between records. Otherwise a record with more fields than `memory` would push out
 // its own sightings, and none of its fields could ever be admitted.
 internal fn Sightings.forget_stale(edit self, memory: Int) {
+  claim every name: Text, each: ColumnType {
+    @count(name, each) == (old self).count(name, each)
+      or (@count(name, each) == 0 and not (old self).is_recent(name))
+  }
+
   if @recent.size >= memory { @older = replace(edit @recent, Map()) }
 }
 
 fn Sightings.tally(self, name: Str) -> Tally {
   @recent.get(name) else @older.get(name) else [0; type_count]
 }
+
+internal spec fn Sightings.is_recent(self, name: Str) -> Bool { @recent.has(name) }
