@@ -6,7 +6,7 @@ import ./src/column { Columns, additions }
 import ./src/policy { Policy }
 import ./src/record { Record }
 import ./src/row { Row }
-import ./src/schema { Accepted, Rejected, Schema, sends }
+import ./src/schema { Accepted, Rejected, Schema, sends, subset_is_no_larger }
 
 pub data Arrival { source: Text, record: Record, save_fails: Bool }
 
@@ -106,6 +106,63 @@ pub fn no_column_is_added_early(
   }
 
   proof_only(not was_early)
+}
+
+// A field that has been sent often enough has a column, unless its source has no quota left. Its
+// sightings only lapse if the source sends `memory` other unfamiliar fields between two of them.
+pub fn no_column_is_added_late(
+  edit schema: Schema,
+  source: Str,
+  name: Str,
+  column_type: ColumnType,
+  stream: [Arrival],
+) -> ProofOnly<Bool> {
+  claim result
+
+  spec policy = schema.policy
+  spec var sent = 0
+  spec var since = SpecSet<Text>()
+  spec var was_late = false
+  for arrival in stream {
+    invariant identical(schema.policy, policy)
+    invariant schema.columns.has(name) or schema.sightings(source, name, column_type) >= sent
+    invariant sent == 0
+      or schema.columns.has(name)
+      or since.has_all(schema.seen_since(source, name))
+    invariant not was_late
+
+    spec before = schema
+    if receive(edit schema, arrival) is some(accepted) and arrival.source == source {
+      spec unfamiliar = unfamiliar_fields(accepted)
+      spec sighted = schema.sighted_in(accepted.row.overflow)
+      prove every other: Text {
+        if sighted.has(other) { unfamiliar.has(other) }
+      }
+
+      prove every other: Text {
+        if unfamiliar.has(other) { sighted.has(other) }
+      }
+
+      prove schema.ages(before, source, name, sighted)
+      proof subset_is_no_larger(
+        before.seen_since(source, name).union(sighted),
+        since.union(unfamiliar),
+      )
+      spec since = if unfamiliar.has(name) { SpecSet<Text>() } else { since.union(unfamiliar) }
+      spec is_sent = sends(arrival.record, name, column_type)
+      spec sent = if is_sent { sent + 1 } else if since.size() < policy.memory { sent } else { 0 }
+      spec is_due = is_sent and sent >= policy.sightings and schema.quota_left(source) > 0
+      spec was_late = was_late or (is_due and not schema.columns.has(name))
+    }
+  }
+
+  proof_only(not was_late)
+}
+
+// The fields that were diverted for want of a column.
+spec fn unfamiliar_fields(accepted: Accepted) -> SpecSet<Text> {
+  SpecSet.of(accepted.row.overflow.keys())
+    .filter(name => accepted.reasons.get(name) is some(:unfamiliar | :over_quota))
 }
 
 fn receive(edit schema: Schema, arrival: Arrival) -> Accepted? {

@@ -59,6 +59,8 @@ internal fn ColumnType.cell_or_wider(self, value: Value) -> Cell? {
 }
 
 internal fn has_type(value: Value) -> Bool {
+  claim result == any each: ColumnType { each.holds(value) }
+
   ColumnType.all.any(column_type => column_type.holds(value))
 }
 

@@ -121,6 +121,7 @@ pub fn Schema.accept(edit self, source: Str, record: Record) -> Accepted fails R
   claim fails == (old self).rejects(source, record)
   claim if fails { identical(self, old self) } else { @follows(old self, source, record, result) }
   claim if succeeds { @has_counted(old self, source, record) }
+  claim if succeeds { @forgot_only_stale(old self, source, result.row.overflow) }
 
   @accept_with(source, record, _ => {})
 }
@@ -135,6 +136,7 @@ pub fn Schema.accept_with<E>(
 ) -> Accepted fails Rejected | E {
   claim if fails { identical(self, old self) } else { @follows(old self, source, record, result) }
   claim if succeeds { @has_counted(old self, source, record) }
+  claim if succeeds { @forgot_only_stale(old self, source, result.row.overflow) }
 
   accepted = @examine(source, record)
   overflow = accepted.row.overflow.size
@@ -224,13 +226,20 @@ fn Schema.commit(edit self, source: Str, accepted: Accepted) {
   proved require can_apply(@columns, accepted.changes)
   proved require additions(accepted.changes) <= @quota_left(source)
 
+  claim @forgot_only_stale(old self, source, accepted.row.overflow)
+
   count = apply(edit @columns, source, accepted.changes)
   if count > 0 { @added.get_or_insert(source, 0) += count }
+  prove every name: Text {
+    identical(@seen_since(source, name), (old self).seen_since(source, name))
+  }
+
   @note_sightings(source, accepted.row.overflow)
 }
 
 fn Schema.note_sightings(edit self, source: Str, overflow: Record) {
   claim @has_counted(old self, source, overflow)
+  claim @forgot_only_stale(old self, source, overflow)
 
   for name, value in overflow {
     invariant every other: Text, field: Text, each: ColumnType {
@@ -242,10 +251,13 @@ fn Schema.note_sightings(edit self, source: Str, overflow: Record) {
         == (old self).sightings(other, field, each) + if is_counted { 1 } else { 0 }
     }
 
-    invariant every field: Text, each: ColumnType {
-      if not _rest.has(field) and sends(overflow, field, each) and not @columns.has(field) {
-        @is_recent(source, field)
-      }
+    invariant every other: Text, field: Text {
+      is_noted = other == source and not _rest.has(field) and @sighted_in(overflow).has(field)
+      @is_recent(other, field) == (is_noted or (old self).is_recent(other, field))
+    }
+
+    invariant every other: Text {
+      other == source or identical(@seen.get(other), (old @seen).get(other))
     }
 
     if has_type(value) and not @columns.has(name) {
@@ -253,5 +265,12 @@ fn Schema.note_sightings(edit self, source: Str, overflow: Record) {
     }
   }
 
+  spec noted = self
   if edit @seen.get(source) is some(sightings) { sightings.forget_stale(@policy.memory) }
+  prove every name: Text { @ages(old self, source, name, @sighted_in(overflow)) } by {
+    subset_is_no_larger(
+      noted.seen_since(source, name),
+      (old self).seen_since(source, name).union(@sighted_in(overflow)),
+    )
+  }
 }

@@ -44,6 +44,67 @@ pub spec fn Schema.has_counted(self, before: Schema, source: Str, record: Record
   }
 }
 
+// Noting this overflow only forgot a field if the policy's `memory` of others have been seen since.
+// proved.stet turns this into a promise about what the source sent.
+pub spec fn Schema.forgot_only_stale(self, before: Schema, source: Str, overflow: Record) -> Bool {
+  opaque
+
+  (every name: Text { @ages(before, source, name, @sighted_in(overflow)) }) and every other: Text {
+    other == source or identical(@seen.get(other), before.seen.get(other))
+  }
+}
+
+pub spec fn Schema.ages(
+  self,
+  before: Schema,
+  source: Str,
+  name: Str,
+  sighted: SpecSet<Text>,
+) -> Bool {
+  since = if sighted.has(name) {
+    SpecSet<Text>()
+  } else {
+    before.seen_since(source, name).union(sighted)
+  }
+
+  since.has_all(@seen_since(source, name)) and every each: ColumnType {
+    @sightings(source, name, each) >= before.sightings(source, name, each)
+      or since.size() >= @policy.memory
+  }
+}
+
+// The fields that have no column, though some type holds their value.
+pub spec fn Schema.sighted_in(self, record: Record) -> SpecSet<Text> {
+  opaque
+
+  claim every name: Text {
+    result.has(name)
+      == (not @columns.has(name) and any each: ColumnType { sends(record, name, each) })
+  }
+
+  SpecSet.of(record.keys())
+    .filter(name => not @columns.has(name) and any each: ColumnType { sends(record, name, each) })
+}
+
+// The fields that are pushing this one out of its source's memory.
+pub spec fn Schema.seen_since(self, source: Str, name: Str) -> SpecSet<Text> {
+  opaque
+
+  claim every other: Text {
+    result.has(other) == (@is_recent(source, other) and not @is_recent(source, name))
+  }
+
+  claim if @seen.get(source) is some(sightings) and not sightings.is_recent(name) {
+    result.size() == sightings.recent_names().size()
+  }
+
+  if @seen.get(source) is some(sightings) and not sightings.is_recent(name) {
+    sightings.recent_names()
+  } else {
+    SpecSet<Text>()
+  }
+}
+
 spec fn Schema.is_recent(self, source: Str, name: Str) -> Bool {
   @seen.get(source) is some(sightings) and sightings.is_recent(name)
 }
@@ -77,7 +138,9 @@ spec fn Schema.is_reason(
     :untyped => every each: ColumnType { not each.holds(value) }
     :conflict => @columns.get(name) is some(column)
       and every each: ColumnType { not (column.column_type.fits_in(each) and each.holds(value)) }
-    :unfamiliar => not @columns.has(name) and not is_due
+    :unfamiliar => not @columns.has(name)
+      and not is_due
+      and any each: ColumnType { each.holds(value) }
     :over_quota => not @columns.has(name) and is_due and not has_quota
   }
 }
@@ -97,4 +160,10 @@ pub spec fn Accepted.suits(self, columns: Columns) -> Bool {
       not @changes.has(name)
     }
   }
+}
+
+pub proof fn subset_is_no_larger(few: SpecSet<Text>, many: SpecSet<Text>) {
+  claim if many.has_all(few) { few.size() <= many.size() }
+
+  if many.has_all(few) { pigeonhole(few.keys(), name => name, many.keys()) }
 }

@@ -44,7 +44,9 @@ internal fn Sightings.note(edit self, name: Str, value: Value) {
 internal fn Sightings.forget_stale(edit self, memory: Int) {
   claim every name: Text, each: ColumnType {
     @count(name, each) == (old self).count(name, each)
-      or (@count(name, each) == 0 and not (old self).is_recent(name))
+      or (@count(name, each) == 0
+        and not (old self).is_recent(name)
+        and (old self).recent_names().size() >= memory)
   }
 
   if @recent.size >= memory { @older = replace(edit @recent, Map()) }
@@ -55,3 +57,9 @@ fn Sightings.tally(self, name: Str) -> Tally {
 }
 
 internal spec fn Sightings.is_recent(self, name: Str) -> Bool { @recent.has(name) }
+
+internal spec fn Sightings.recent_names(self) -> SpecSet<Text> {
+  claim result.size() == @recent.size
+
+  SpecSet.of(@recent.keys())
+}
