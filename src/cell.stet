@@ -23,7 +23,15 @@ pub fn ColumnType.widens_to(self, other: ColumnType) -> Bool {
   self == :int32 and other is :int64 | :float64
 }
 
-pub fn ColumnType.fits_in(self, other: ColumnType) -> Bool { self == other or @widens_to(other) }
+pub fn ColumnType.fits_in(self, other: ColumnType) -> Bool {
+  claim if result {
+    every value: Value {
+      if @holds(value) { other.holds(value) }
+    }
+  }
+
+  self == other or @widens_to(other)
+}
 
 pub fn ColumnType.holds(self, value: Value) -> Bool { @cell_for(value) is not none }
 
@@ -53,6 +61,11 @@ internal fn ColumnType.cell_or_wider(self, value: Value) -> Cell? {
   }
 
   claim if @holds(value) { result?.column_type() == self }
+  claim every other: ColumnType {
+    if result is some(cell) and @fits_in(other) and other.holds(value) {
+      Int(cell.column_type()) <= Int(other)
+    }
+  }
 
   narrowest = try ColumnType.all.first_where(other => @fits_in(other) and other.holds(value))
   narrowest.cell_for(value)

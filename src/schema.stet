@@ -103,6 +103,15 @@ pub fn Schema.quota_left(self, source: Str) -> Size {
 
 // Whether each of a row's cells has a column that it fits in, and no field is stored twice.
 pub fn Schema.is_valid(self, row: Row) -> Bool {
+  // The other claims are written in terms of this function, so it mustn't let a bad row through.
+  claim if result {
+    every name, cell in row.cells {
+      @columns.get(name) is some(column)
+        and column.column_type.holds(cell.value())
+        and not row.overflow.has(name)
+    }
+  }
+
   row.cells.all((name, cell) => {
     column = @columns.get(name) else return false
     cell.column_type().fits_in(column.column_type) and not row.overflow.has(name)
@@ -120,6 +129,7 @@ pub fn Schema.sightings(self, source: Str, name: Str, column_type: ColumnType) -
 pub fn Schema.accept(edit self, source: Str, record: Record) -> Accepted fails Rejected {
   claim fails == (old self).rejects(source, record)
   claim if fails { identical(self, old self) } else { @follows(old self, source, record, result) }
+  claim if succeeds { identical(result, (old self).examine(source, record)) }
   claim if succeeds { @has_counted(old self, source, record) }
   claim if succeeds { @forgot_only_stale(old self, source, result.row.overflow) }
 
@@ -135,6 +145,7 @@ pub fn Schema.accept_with<E>(
   save: fn(Accepted) fails E,
 ) -> Accepted fails Rejected | E {
   claim if fails { identical(self, old self) } else { @follows(old self, source, record, result) }
+  claim if succeeds { identical(result, (old self).examine(source, record)) }
   claim if succeeds { @has_counted(old self, source, record) }
   claim if succeeds { @forgot_only_stale(old self, source, result.row.overflow) }
 
@@ -155,11 +166,13 @@ pub fn Schema.examine(self, source: Str, record: Record) -> Accepted {
   claim result.row.stores(record) and result.suits(@columns)
   claim additions(result.changes) <= @quota_left(source)
   claim @justifies(source, result)
+  claim @is_minimal(source, record, result)
 
   var accepted = Accepted {}, quota_left = @quota_left(source)
   for name, value in record {
     invariant accepted.suits(@columns)
     invariant @justifies(source, accepted)
+    invariant @is_minimal(source, record, accepted)
     invariant quota_left + additions(accepted.changes) == @quota_left(source)
     invariant every other: Text {
       identical(accepted.row.get(other), if _rest.has(other) { none } else { record.get(other) })
@@ -198,6 +211,7 @@ fn Schema.place(self, source: Str, name: Str, value: Value, has_quota: Bool) -> 
     @is_due(source, name, cell.column_type())
   }
 
+  claim if result is :cell(cell) { @is_narrowest(source, name, value, cell.column_type()) }
   claim if result is :overflow(reason) { @is_reason(source, name, value, reason, has_quota) }
 
   if not has_type(value) { return :overflow(:untyped) }

@@ -121,6 +121,32 @@ pub spec fn Schema.justifies(self, source: Str, accepted: Accepted) -> Bool {
     }
 }
 
+// Each cell has the narrowest type that it could, so no column is added or made wider than it has
+// to be. And only a diverted field has a reason.
+pub spec fn Schema.is_minimal(self, source: Str, record: Record, accepted: Accepted) -> Bool {
+  (every name, cell in accepted.row.cells {
+    record.get(name) is some(value) and @is_narrowest(source, name, value, cell.column_type())
+  }) and every name, _ in accepted.reasons { accepted.row.overflow.has(name) }
+}
+
+spec fn Schema.is_narrowest(
+  self,
+  source: Str,
+  name: Str,
+  value: Value,
+  chosen: ColumnType,
+) -> Bool {
+  every each: ColumnType {
+    is_allowed = if @columns.get(name) is some(column) {
+      column.column_type.fits_in(each)
+    } else {
+      @is_due(source, name, each)
+    }
+
+    not (is_allowed and each.holds(value)) or Int(chosen) <= Int(each)
+  }
+}
+
 spec fn Schema.is_due(self, source: Str, name: Str, column_type: ColumnType) -> Bool {
   @sightings(source, name, column_type) >= @policy.sightings - 1
 }
