@@ -2,7 +2,7 @@
 // its proofs.
 
 import ./src/cell { ColumnType }
-import ./src/column { Columns, additions }
+import ./src/column { Columns, additions, count_added_by }
 import ./src/policy { Policy }
 import ./src/record { Record }
 import ./src/row { Row }
@@ -57,6 +57,7 @@ pub fn rows_outlast_growth(edit schema: Schema, first: Arrival, later: [Arrival]
 }
 
 // This counts what the caller is told to add, and doesn't rely on the schema's own bookkeeping.
+// What's left is exact, so a source isn't denied any of its quota either.
 pub fn additions_stay_within_quota(
   edit schema: Schema,
   source: Str,
@@ -65,16 +66,16 @@ pub fn additions_stay_within_quota(
   claim result
 
   spec quota = schema.policy.quotas.get(source) else schema.policy.quota
-  spec var added = 0
+  spec var added = count_added_by(schema.columns, source)
   for arrival in stream {
-    invariant added + schema.quota_left(source) <= quota
+    invariant added + schema.quota_left(source) == quota
 
     if receive(edit schema, arrival) is some(accepted) and arrival.source == source {
       spec added += additions(accepted.changes)
     }
   }
 
-  proof_only(added <= quota)
+  proof_only(added <= quota and schema.quota_left(source) == quota - added)
 }
 
 // A column is only added once its source has really sent the field often enough, with values that
