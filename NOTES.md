@@ -17,7 +17,7 @@
 ## Other rules
 - A rebuilt record has the same names and values, but not always the same order of fields, or the same spelling of a number: 3.0 comes back as 3. Negative zero keeps its sign.
 - A null always goes to the overflow, so that it differs from a field that wasn't sent. So does a number that neither an int64 nor a float64 holds. Neither counts as a sighting, and both count toward `max_overflow`.
-- A float64 holds a decimal if it prints as that decimal. So it holds 0.1, but not 0.10000000000000001.
+- A float64 holds a decimal if it prints as that decimal. So it holds 0.1, but not 0.10000000000000001. It holds an integer in the int64 range only if it equals it exactly.
 - A new column gets the narrowest type that holds the current value and has enough sightings. The earlier values stay in their rows' overflow.
 - If a record has more fields ready than its source has quota left, the earliest in the record get the columns.
 - Any source may use or widen any column, at no cost to its quota.

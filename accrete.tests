@@ -88,6 +88,30 @@ test "one source's flood erases only its own sightings" {
   expect live.sightings("careless", "n", :int32) == 0 and live.sightings("web", "n", :int32) == 1
 }
 
+test "a schema remembers fewer than twice `memory` fields, beyond one record's worth" {
+  memory = each(1, 5, 20)
+  width = each(1, 3, 30)
+  var live = Schema.new(Policy { sightings: 2, quota: 10, memory }), names = List<Text>()
+  while names.size < 100 {
+    fresh = List.filled_by(width, i => "junk {names.size + i}")
+    _ = live.accept("web", Map.of(fresh, name => (name, Value.bool(true))))
+    names.extend(fresh)
+    expect names.count(name => live.sightings("web", name, :bool) > 0) <= 2 * (memory - 1) + width
+  }
+}
+
+test "by default, a field outlasts 9,999 others, and may not outlast 10,000" {
+  var live = Schema.new(Policy { sightings: 2, quota: 10 })
+  for i in 0..19_999 {
+    _ = live.accept("web", Map.of_pairs([("{i}", Value.bool(true))]))
+  }
+
+  expect live.sightings("web", "9999", :bool) == 1
+
+  _ = send(edit live, `{"one more":true}`)
+  expect live.sightings("web", "9999", :bool) == 0
+}
+
 test "a record can use up a quota, and its other new fields go to the overflow" {
   var live = Schema.new(Policy { sightings: 1, quota: 2 })
   accepted = send(edit live, `{"a":1,"b":2,"c":3}`)

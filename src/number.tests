@@ -29,6 +29,12 @@ test "an integer converts to a float only if that's exact" {
   expect parsed(each("9007199254740993", "9223372036854775807")).to_float() is none
 }
 
+test "an integer that a float only prints as isn't that float" {
+  // The float 2^60 prints as 1152921504606847000.
+  expect parsed("1152921504606847000").to_float() is none
+  expect parsed("1152921504606846976").to_float() == 1152921504606846976.0
+}
+
 test "zero keeps its sign" {
   number = parsed(each("-0", "-0.0", "-0e5"))
   expect number != Number.from_int(0) and number.text() == "-0.0"

@@ -23,6 +23,16 @@ test "JSON that can't be read without loss is refused" {
   expect Value.parse(`"\ud83d\ude00"`) == :text("😀")
 }
 
+test "so is JSON with such a fault in a nested value, or that isn't UTF-8" {
+  expect parse_record(each(`{"a":{"x":1,"\u0078":2}}`, `{"a":["\ud83d"]}`)) fails json.Error { .. }
+  expect parse_record(concat([`{"a":"`, [0xff], `"}`])) fails json.Error { .. }
+}
+
+test "a nested value's numbers aren't rounded" {
+  text = `{"a":[1e400,-0,0.10000000000000001,{"id":18446744073709551615}]}`
+  expect encode_record(parse_record(text)) == text
+}
+
 test "a deeply nested value is kept whole" {
   text = `{"a":` + "[".repeat(50_000) + "]".repeat(50_000) + `}`
   expect encode_record(parse_record(text)) == text
