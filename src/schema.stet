@@ -240,6 +240,13 @@ fn Schema.commit(edit self, source: Str, accepted: Accepted) {
   proved require can_apply(@columns, accepted.changes)
   proved require additions(accepted.changes) <= @quota_left(source)
 
+  claim is_changed_by(old @columns, @columns, source, accepted.changes)
+  claim @quota_left(source) == (old self).quota_left(source) - additions(accepted.changes)
+  claim if accepted.suits(old @columns) {
+    matches(accepted.row, @columns) and @is_valid(accepted.row)
+  }
+
+  claim @has_counted(old self, source, accepted.row.overflow)
   claim @forgot_only_stale(old self, source, accepted.row.overflow)
 
   count = apply(edit @columns, source, accepted.changes)

@@ -33,6 +33,8 @@ pub spec fn sends(record: Record, name: Str, column_type: ColumnType) -> Bool {
 // Each field of the record that has no column was counted once, for this source alone. Any other
 // count is as it was, unless it's this source's and has been forgotten.
 pub spec fn Schema.has_counted(self, before: Schema, source: Str, record: Record) -> Bool {
+  opaque
+
   every other: Text, name: Text, each: ColumnType {
     earlier = before.sightings(other, name, each)
     count = @sightings(other, name, each)
@@ -124,6 +126,8 @@ pub spec fn Schema.justifies(self, source: Str, accepted: Accepted) -> Bool {
 // Each cell has the narrowest type that it could, so no column is added or made wider than it has
 // to be. And only a diverted field has a reason.
 pub spec fn Schema.is_minimal(self, source: Str, record: Record, accepted: Accepted) -> Bool {
+  opaque
+
   (every name, cell in accepted.row.cells {
     record.get(name) is some(value) and @is_narrowest(source, name, value, cell.column_type())
   }) and every name, _ in accepted.reasons { accepted.row.overflow.has(name) }
