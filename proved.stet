@@ -122,7 +122,7 @@ pub fn no_column_is_added_late(
 
   spec policy = schema.policy
   spec var sent = 0
-  spec var since = SpecSet<Text>()
+  spec var since = SpecSet<Text>()  // The unfamiliar fields that were sent since this one last was.
   spec var was_late = false
   for arrival in stream {
     invariant identical(schema.policy, policy)
@@ -135,6 +135,8 @@ pub fn no_column_is_added_late(
     spec before = schema
     if receive(edit schema, arrival) is some(accepted) and arrival.source == source {
       spec unfamiliar = unfamiliar_fields(accepted)
+
+      // The schema noted just those fields, so any that pushed this one out were really sent.
       spec sighted = schema.sighted_in(accepted.row.overflow)
       prove every other: Text {
         if sighted.has(other) { unfamiliar.has(other) }
@@ -149,6 +151,7 @@ pub fn no_column_is_added_late(
         before.seen_since(source, name).union(sighted),
         since.union(unfamiliar),
       )
+
       spec since = if unfamiliar.has(name) { SpecSet<Text>() } else { since.union(unfamiliar) }
       spec is_sent = sends(arrival.record, name, column_type)
       spec sent = if is_sent { sent + 1 } else if since.size() < policy.memory { sent } else { 0 }

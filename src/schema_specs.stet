@@ -56,6 +56,8 @@ pub spec fn Schema.forgot_only_stale(self, before: Schema, source: Str, overflow
   }
 }
 
+// Only sightings of other fields push this one toward being forgotten, and one of its own starts it
+// afresh. Its counts don't fall until there have been `memory` such fields.
 pub spec fn Schema.ages(
   self,
   before: Schema,
@@ -194,6 +196,4 @@ pub spec fn Accepted.suits(self, columns: Columns) -> Bool {
 
 pub proof fn subset_is_no_larger(few: SpecSet<Text>, many: SpecSet<Text>) {
   claim if many.has_all(few) { few.size() <= many.size() }
-
-  if many.has_all(few) { pigeonhole(few.keys(), name => name, many.keys()) }
 }
