@@ -32,7 +32,7 @@ With a real database, call `accept_with`, as [demo/main.stet](demo/main.stet) do
 |-|-|
 | `Schema.new(policy, columns)` | Starts a schema, from the columns that your table has, if any. |
 | `schema.accept(source, record)` | Returns the `changes` to make, the `row` to store, and the `reasons` for its overflow. Fails with `Rejected` if too much would overflow. |
-| `schema.accept_with(source, record, save)` | The same, but the schema changes only once your `save` has succeeded. |
+| `schema.accept_with(source, record, save)` | The same, but the schema changes only once your `save` has succeeded. A rejected record isn't passed to `save`. |
 | `schema.examine(source, record)` | Says where each field would go, and changes nothing. |
 | `schema.is_valid(row)` | Whether a stored row fits the schema. |
 | `schema.columns`, `quota_left(source)`, `sightings(source, name, type)` | Where things stand. |
@@ -44,7 +44,7 @@ With a real database, call `accept_with`, as [demo/main.stet](demo/main.stet) do
 | `sightings` | How many times one source has to send a field, with values that one type holds. |
 | `quota`, `quotas` | How many columns each source may add, and the exceptions by source. |
 | `max_overflow` | The most fields that a record may put in the overflow. There's no limit by default. |
-| `memory` | How many unfamiliar fields are remembered for each source, at least. It's 10,000 by default. |
+| `memory` | A field's sightings may be forgotten once its source has sent this many other unfamiliar fields since the last one. It's 10,000 by default. |
 
 The column types are `bool`, `int32`, `int64`, `float64`, `text` and `json`, which holds lists and objects. Only `int32` widens, to `int64` or `float64`.
 
@@ -55,15 +55,30 @@ The column types are `bool`, `int32`, `int64`, `float64`, `text` and `json`, whi
 - **Have one Schema for each table.** A copy grows by itself.
 
 ## What's proved
-- A row that's valid stays valid, whatever is accepted later.
+- A row that's valid stays valid, whatever is accepted later. Each cell of a valid row has a column that holds its value.
 - A row's cells and overflow rebuild exactly the record that was passed in.
 - A column only widens to a type that holds all of the old type's values, and a cell that's cast to it keeps its value.
-- No source adds more columns than its quota, counting those that were passed to `Schema.new`.
+- A column only widens for a value that it can't hold, and is added or widened with the narrowest type that will do.
+- No source adds more columns than its quota, counting those that were passed to `Schema.new`, and none is told that it's over its quota before then.
+- A record is rejected if, and only if, it has more overflow than `max_overflow`. It's never passed to `save`. Any other record is passed to `save` once, with the changes and the row that are returned.
 - A rejected record leaves the schema exactly as it was, including its sightings. So does a `save` that fails.
 - The returned changes are all that happened to the columns, and each returned cell has its column's type.
-- No column is added until enough sightings have been counted, and no value goes to the overflow unless the reason given is true.
+- No column is added until its source has really sent the field `sightings` times, in accepted records, with values that the column's type holds.
+- The record that makes it that many leaves the field with a column, unless the source's quota is used up. The count can only start again if the source sends `memory` other unfamiliar fields between two sightings.
+- No value goes to the overflow unless the reason given is true.
 
-The proofs of `accept_with` are checked for a `save` that does nothing and for one that may fail.
+[proved.stet](proved.stet) has the laws about `save` and about whole streams.
+
+### Where the proofs stop
+- They begin at a `Record` and end at what `save` is given. They don't cover JSON, or what your database does.
+- A stream runs through one Schema, so a restart ends it. `Schema.new` is proved to keep the columns and the quota that they've used, and to start with no sightings.
+- Those of `accept_with` are checked for a `save` that does nothing, one that may fail, and one that also records what it's given.
 
 ## What's only tested
-Counting and forgetting sightings, the bound on their memory, choosing the narrowest type for a column, and reading and writing JSON and its numbers. Whole streams are also compared with a plain model. `Number.from_float` takes only finite numbers, which is checked at run time.
+- That sightings are forgotten in the end, which bounds their memory.
+- That the earliest fields in a record get the last of a quota.
+- Reading and writing JSON and its numbers.
+- Whole streams, against a plain model and a stand-in database. They have failed saves, restarts under new policies, sources with their own quotas, and memory that fills up.
+
+## What's checked at run time
+`Number.from_float` takes only finite numbers, a policy's numbers have to be in range, and a counter panics rather than overflow.
