@@ -178,3 +178,10 @@ test "if the caller can't make a change, it's asked for again with the next reco
   accepted = live.accept_with("web", record, each => saved.push(each))
   expect saved == [accepted] and accepted.changes["n"] == :add(:int32)
 }
+
+test "a deeply nested cell is loaded back as it was stored" {
+  var live = with_column("n", :json)
+  value = "[".repeat(99) + each(`{"x":1,"x":2}`, `["\u00e9"]`) + "]".repeat(99)
+  cell = send(edit live, "\{\"n\":{value}\}").row.cells["n"]
+  expect Value.parse(cell.value().json()) == cell.value()
+}
