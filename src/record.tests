@@ -44,3 +44,38 @@ test "any JSON object survives being read and written" (members: List<(Text, jso
   expect json.normalize(encode_record(record)) == json.normalize(text)
   expect parse_record(encode_record(record)) == record
 }
+
+// Spellings that a reader might refuse or rewrite, which json.Sample never has.
+table Odd      | text: Str {
+  plain        | `"x"`
+  escaped      | `"\u0078"`
+  slash        | `"\/"`
+  pair         | `"\ud83d\ude00"`
+  half_of_pair | `"\ud83d"`
+}
+
+type Depth = Int where 0 <= it <= 20_000
+
+fn nested_in(open: Str, close: Str, depth: Int, inner: Str) -> Text {
+  open.repeat(depth) + inner + close.repeat(depth)
+}
+
+// A field arrives inside a record, but a json cell is stored and loaded by itself.
+test "a value reads the same alone as in a record, and reads back, at any depth" (
+  members: List<(Odd, Odd)>,
+  far: Depth,
+) {
+  inner =
+    "\{{members.first_items(3).map(((name, value)) => "{name.text} : {value.text}").join(", ")}\}"
+  for depth in List.filled_by(150, i => i) + [far] {
+    for text in [nested_in("[", "]", depth, inner), nested_in(`{"k":`, "}", depth, inner)] {
+      alone: Value? = Value.parse(text) catch _ { none }
+      record: Record? = parse_record("\{\"a\":{text}\}") catch _ { none }
+      expect alone == record?.get("a")
+      if record is some(sent) {
+        expect Value.parse(sent["a"].json()) == sent["a"]
+        expect parse_record(encode_record(sent)) == sent
+      }
+    }
+  }
+}
