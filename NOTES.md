@@ -23,4 +23,4 @@
 - Any source may use or widen any column, at no cost to its quota.
 - A quota never refills. `Schema.new` fails if a policy gives a source less than it has already used.
 - Sightings don't survive a restart, which only delays a field's column.
-- `parse_record` refuses JSON that isn't an object, repeats a name or has half a surrogate pair.
+- `parse_record` refuses JSON that isn't an object, repeats a name or has half a surrogate pair. Below a value's first 99 levels, a repeated name is kept as it was written. `Value.parse` reads a value just as `parse_record` does.

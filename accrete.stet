@@ -31,8 +31,8 @@ pub type Reason = schema.Reason
 pub type Rejected = schema.Rejected
 pub type QuotaTooLow = schema.QuotaTooLow
 
-// Reads a JSON object as a record. No number is rounded. Fails if that would lose anything, as a
-// repeated name or half a surrogate pair would.
+// Reads a JSON object as a record. No number is rounded. Fails on half a surrogate pair, or on a
+// name that's repeated in the record or in a value's first 99 levels.
 pub fn parse_record(text: [u8]) -> Record fails json.Error { records.parse_record(text) }
 
 // Writes a record, or a row's overflow, as a JSON object that `parse_record` reads back.

@@ -15,16 +15,23 @@ pub type Nested { pub readonly text: Text }
 
 pub Nested is Equal
 
+// How many levels of a value are parsed. Deeper ones are kept as they were written, and aren't
+// checked for repeated names. It's counted from the value, and not from the record around it, so
+// that a cell which is loaded by itself reads just as it did when it arrived.
+const value_depth = 99
+
 // Reads a JSON object as a record.
 pub fn parse_record(text: [u8]) -> Record fails json.Error {
-  document = parse_exactly(text)
+  document = parse_exactly(text, value_depth + 1)
   var record = Record()
   for member in document.root().entries() { record[member.name] = value_of(member.value) }
   record
 }
 
 // Reads any JSON value. This is how to make a nested one.
-pub fn Value.parse(text: [u8]) -> Value fails json.Error { value_of(parse_exactly(text).root()) }
+pub fn Value.parse(text: [u8]) -> Value fails json.Error {
+  value_of(parse_exactly(text, value_depth).root())
+}
 
 // Writes a record, or a row's overflow, as a JSON object that `parse_record` reads back.
 pub fn encode_record(record: Record) -> Text {
@@ -44,8 +51,8 @@ pub fn Value.json(self) -> Text {
 
 // The parser would silently turn half a surrogate pair into U+FFFD, and then the record that was
 // sent couldn't be rebuilt.
-fn parse_exactly(text: [u8]) -> json.Doc {
-  document = json.parse(text)
+fn parse_exactly(text: [u8], max_depth: Int) -> json.Doc {
+  document = json.parse_with(text, json.Options { max_depth, keep_deeper_raw: true })
   if json.has_lone_surrogate(text) { fail document.root().error("has half a surrogate pair") }
   document
 }

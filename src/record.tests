@@ -79,3 +79,11 @@ test "a value reads the same alone as in a record, and reads back, at any depth"
     }
   }
 }
+
+test "a repeated name is refused in a value's first 99 levels, and kept below them" {
+  twice = `{"x":1,"x":2}`
+  expect Value.parse(nested_in("[", "]", 98, twice)) fails json.Error { cause: :duplicate_name, .. }
+
+  deeper = nested_in("[", "]", 99, twice)
+  expect Value.parse(deeper).json() == deeper
+}
