@@ -6,6 +6,10 @@ test "a number's spelling doesn't matter" {
   expect parsed(each("0.1", "0.10", "1e-1")) == Number.from_float(0.1)
 }
 
+test "nor does it for a number that no column holds" {
+  expect parsed(each("1E400", "10e399", "0.10e+401")) == parsed("1e+400")
+}
+
 test "a number that would be rounded keeps its digits" {
   text = each(
     "9223372036854775808",
@@ -53,5 +57,13 @@ test "any float reads back from its text, bit for bit" (common: F64, bits: u64) 
     if x.is_finite() {
       expect parsed(Number.from_float(x).text()).to_float()?.bits() == x.bits()
     }
+  }
+}
+
+// The tail is a digit that's too far out for a float to notice, unless there are few zeros.
+test "no decimal is rounded" (whole: i32, fraction: u16, zeros: u8, tail: u8, exponent: i8) {
+  for power in [Int(exponent), 3 * Int(exponent)] {
+    text = "{whole}.{fraction}{"0".repeat(zeros)}{tail}e{power}"
+    expect json.normalize(parsed(text).text()) == json.normalize(text)
   }
 }
