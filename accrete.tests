@@ -91,7 +91,8 @@ test "one source's flood erases only its own sightings" {
 test "a schema remembers fewer than twice `memory` fields, beyond one record's worth" {
   memory = each(1, 5, 20)
   width = each(1, 3, 30)
-  var live = Schema.new(Policy { sightings: 2, quota: 10, memory }), names = List<Text>()
+  quota = each(0, 10)
+  var live = Schema.new(Policy { sightings: 2, quota, memory }), names = List<Text>()
   while names.size < 100 {
     fresh = List.filled_by(width, i => "junk {names.size + i}")
     _ = live.accept("web", Map.of(fresh, name => (name, Value.bool(true))))

@@ -197,8 +197,13 @@ fn Run.arrive(edit self, arrival: Arrival) {
 // Only what the database has survives. If the new limits are refused, the old schema carries on.
 fn Run.restart(edit self, limits: Limits) {
   next = Model { ..@model, limits, seen: [] }
-  if Source.all.any(source => next.quota_left(source) < 0) {
+  over = Source.all.filter(source => next.quota_left(source) < 0)
+  if not over.is_empty() {
     expect Schema.new(limits.policy(), @database.columns) fails QuotaTooLow { .. }
+    _ = Schema.new(limits.policy(), @database.columns) catch refusal {
+      expect over.any(source => source.name == refusal.source)
+    }
+
     @reached.add(:refused_restart)
   } else {
     @schema = Schema.new(limits.policy(), @database.columns)
@@ -234,6 +239,10 @@ fn check_stream(limits: Limits, stream: [Step]) -> Set<Event> {
   }
 
   for at, arrival in run.model.history {
+    // Growth never makes a record overflow more than it did, if it's sent again.
+    again = run.schema.examine(arrival.source.name, accrete.parse_record(arrival.json()))
+    expect run.rows[at].cells.all((name, _) => again.row.cells.has(name))
+
     saved = run.database.rows[at]
     loaded = Row { cells: saved.cells, overflow: accrete.parse_record(saved.overflow) }
     for row in [run.rows[at], loaded] {
