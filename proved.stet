@@ -78,6 +78,26 @@ pub fn additions_stay_within_quota(
   proof_only(added <= quota and schema.quota_left(source) == quota - added)
 }
 
+// A restart from the saved columns keeps every row valid and refills no quota. It's only refused
+// under a policy that lowers some source's quota.
+pub fn restart_keeps_rows_and_quotas(schema: Schema, policy: Policy) -> Schema? {
+  claim if result is some(restarted) {
+    every row: Row { restarted.is_valid(row) == schema.is_valid(row) }
+  }
+
+  claim every source: Text {
+    used = schema.policy.quota_of(source) - schema.quota_left(source)
+    if result is some(restarted) {
+      restarted.quota_left(source) == policy.quota_of(source) - used
+    }
+  }
+
+  claim result is not none
+    or any source: Text { policy.quota_of(source) < schema.policy.quota_of(source) }
+
+  Schema.new(policy, schema.columns) catch _ { return none }
+}
+
 // A column is only added once its source has really sent the field often enough, with values that
 // the column's type holds. This counts the accepted records, and doesn't rely on the schema's
 // counts.

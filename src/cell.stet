@@ -116,3 +116,9 @@ pub proof fn int32_widens_for_any_int_or_float(n: Int, x: Finite) {
   claim ColumnType.int32.cell_or_wider(:number(Number.from_int(n))) is not none
   claim ColumnType.int32.cell_or_wider(:number(Number.from_float(x))) is not none
 }
+
+// The claims about the narrowest type go by the order of ColumnType's cases. If float64 came before
+// int64, a column of ids would turn to floats, and then divert the large ones.
+pub proof fn integer_types_come_before_float64() {
+  claim Int(ColumnType.int32) < Int(ColumnType.int64) < Int(ColumnType.float64)
+}
