@@ -183,6 +183,31 @@ pub fn no_column_is_added_late(
   proof_only(not was_late)
 }
 
+// However many names a source floods it with, a schema holds fewer than twice `memory` of them,
+// beyond one record's overflow. That limits how many there are, and not how long they are.
+pub fn a_flood_is_forgotten(
+  policy: Policy,
+  columns: Columns,
+  source: Str,
+  stream: [Arrival],
+) -> ProofOnly<Bool> {
+  claim if succeeds { result }
+
+  var schema = Schema.new(policy, columns)
+  spec var widest = 0
+  for arrival in stream {
+    invariant identical(schema.policy, policy)
+    invariant schema.recent_size(source) < policy.memory
+    invariant schema.older_size(source) < policy.memory + widest
+
+    if receive(edit schema, arrival) is some(accepted) and arrival.source == source {
+      spec widest = max(widest, accepted.row.overflow.size)
+    }
+  }
+
+  proof_only(schema.names_held(source) < 2 * policy.memory + widest)
+}
+
 // The fields that were diverted for want of a column.
 spec fn unfamiliar_fields(accepted: Accepted) -> SpecSet<Text> {
   SpecSet.of(accepted.row.overflow.keys())

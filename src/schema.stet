@@ -78,6 +78,10 @@ pub fn Schema.new(take policy: Policy, take columns: Columns = Map()) -> Schema 
     every source: Text, name: Text, each: ColumnType { result.sightings(source, name, each) == 0 }
   }
 
+  claim if succeeds {
+    every source: Text { result.names_held(source) == 0 }
+  }
+
   var added = Map<Text, Size>()
   for at, column in columns.values() {
     invariant every source: Text {
@@ -132,6 +136,7 @@ pub fn Schema.accept(edit self, source: Str, record: Record) -> Accepted fails R
   claim if succeeds { identical(result, (old self).examine(source, record)) }
   claim if succeeds { @has_counted(old self, source, record) }
   claim if succeeds { @forgot_only_stale(old self, source, result.row.overflow) }
+  claim if succeeds { @stays_bounded(old self, source, result.row.overflow) }
 
   @accept_with(source, record, _ => {})
 }
@@ -148,6 +153,7 @@ pub fn Schema.accept_with<E>(
   claim if succeeds { identical(result, (old self).examine(source, record)) }
   claim if succeeds { @has_counted(old self, source, record) }
   claim if succeeds { @forgot_only_stale(old self, source, result.row.overflow) }
+  claim if succeeds { @stays_bounded(old self, source, result.row.overflow) }
 
   accepted = @examine(source, record)
   overflow = accepted.row.overflow.size
@@ -248,6 +254,7 @@ fn Schema.commit(edit self, source: Str, accepted: Accepted) {
 
   claim @has_counted(old self, source, accepted.row.overflow)
   claim @forgot_only_stale(old self, source, accepted.row.overflow)
+  claim @stays_bounded(old self, source, accepted.row.overflow)
 
   count = apply(edit @columns, source, accepted.changes)
   if count > 0 { @added.get_or_insert(source, 0) += count }
@@ -261,6 +268,7 @@ fn Schema.commit(edit self, source: Str, accepted: Accepted) {
 fn Schema.note_sightings(edit self, source: Str, overflow: Record) {
   claim @has_counted(old self, source, overflow)
   claim @forgot_only_stale(old self, source, overflow)
+  claim @stays_bounded(old self, source, overflow)
 
   for name, value in overflow {
     invariant every other: Text, field: Text, each: ColumnType {
@@ -280,6 +288,9 @@ fn Schema.note_sightings(edit self, source: Str, overflow: Record) {
     invariant every other: Text {
       other == source or identical(@seen.get(other), (old @seen).get(other))
     }
+
+    invariant @recent_size(source) <= (old self).recent_size(source) + overflow.size - _rest.size()
+    invariant @older_size(source) == (old self).older_size(source)
 
     if has_type(value) and not @columns.has(name) {
       @seen.get_or_insert(source, Sightings.new()).note(name, value)

@@ -113,6 +113,29 @@ spec fn Schema.is_recent(self, source: Str, name: Str) -> Bool {
   @seen.get(source) is some(sightings) and sightings.is_recent(name)
 }
 
+// How many names are held for a source's sightings. A name can be held twice.
+pub spec fn Schema.names_held(self, source: Str) -> Int {
+  @recent_size(source) + @older_size(source)
+}
+
+// Noting this overflow left the source fewer than `memory` recent names. Its older ones only grew
+// if the recent ones replaced them.
+pub spec fn Schema.stays_bounded(self, before: Schema, source: Str, overflow: Record) -> Bool {
+  opaque
+
+  @recent_size(source) < @policy.memory
+    and @older_size(source)
+      <= max(before.older_size(source), before.recent_size(source) + overflow.size)
+}
+
+pub spec fn Schema.recent_size(self, source: Str) -> Int {
+  if @seen.get(source) is some(sightings) { sightings.recent_size() } else { 0 }
+}
+
+pub spec fn Schema.older_size(self, source: Str) -> Int {
+  if @seen.get(source) is some(sightings) { sightings.older_size() } else { 0 }
+}
+
 // No column is added early, and no value is diverted without a true reason.
 pub spec fn Schema.justifies(self, source: Str, accepted: Accepted) -> Bool {
   has_quota = additions(accepted.changes) < @quota_left(source)

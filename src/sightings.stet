@@ -31,6 +31,8 @@ internal fn Sightings.note(edit self, name: Str, value: Value) {
     @is_recent(other) == (other == name or (old self).is_recent(other))
   }
 
+  claim @recent_size() <= (old self).recent_size() + 1 and @older_size() == (old self).older_size()
+
   var tally = @tally(name)
   for column_type in ColumnType.all {
     if column_type.holds(value) { tally[Int(column_type)] += 1 }
@@ -49,12 +51,19 @@ internal fn Sightings.forget_stale(edit self, memory: Int) {
         and (old self).recent_names().size() >= memory)
   }
 
+  claim if memory > 0 { @recent_size() < memory }
+  claim @older_size() <= max((old self).older_size(), (old self).recent_size())
+
   if @recent.size >= memory { @older = replace(edit @recent, Map()) }
 }
 
 fn Sightings.tally(self, name: Str) -> Tally {
   @recent.get(name) else @older.get(name) else [0; type_count]
 }
+
+internal spec fn Sightings.recent_size(self) -> Int { @recent.size }
+
+internal spec fn Sightings.older_size(self) -> Int { @older.size }
 
 internal spec fn Sightings.is_recent(self, name: Str) -> Bool { @recent.has(name) }
 
