@@ -145,7 +145,6 @@ pub fn no_column_is_added_late(
   spec var since = SpecSet<Text>()  // The unfamiliar fields that were sent since this one last was.
   spec var was_late = false
   for arrival in stream {
-    invariant identical(schema.policy, policy)
     invariant schema.columns.has(name) or schema.sightings(source, name, column_type) >= sent
     invariant sent == 0
       or schema.columns.has(name)
@@ -196,7 +195,6 @@ pub fn a_flood_is_forgotten(
   var schema = Schema.new(policy, columns)
   spec var widest = 0
   for arrival in stream {
-    invariant identical(schema.policy, policy)
     invariant schema.recent_size(source) < policy.memory
     invariant schema.older_size(source) < policy.memory + widest
 
