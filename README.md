@@ -36,21 +36,22 @@ With a real database, call `accept_with`, as [demo/main.stet](demo/main.stet) do
 | `schema.examine(source, record)` | Says where each field would go, and changes nothing. |
 | `schema.is_valid(row)` | Whether a stored row fits the schema. |
 | `schema.columns`, `quota_left(source)`, `sightings(source, name, type)` | Where things stand. |
-| `row.rebuild()`, `row.get(name)` | The original record, or one field of it. Load a row as `Row { cells, overflow }`, with no cell for a NULL. |
+| `row.rebuild()`, `row.get(name)` | The original record, or one field of it. Load a row as `Row { cells, overflow }`, with no cell for a NULL. `Value.parse(text)` reads what a `json` column holds. |
 | `parse_record(text)`, `encode_record(record)` | Read and write a record, or an overflow, as JSON. A record is also just a `Map<Text, Value>`. |
 
 | In a `Policy` | Meaning |
 |-|-|
 | `sightings` | How many times one source has to send a field, with values that one type holds. |
 | `quota`, `quotas` | How many columns each source may add, and the exceptions by source. |
-| `max_overflow` | The most fields that a record may put in the overflow. There's no limit by default. |
+| `max_overflow` | The most fields that a record may put in the overflow. There's no limit by default. A rejected record isn't a sighting, so allow for all the new fields that an honest record may bring at once. |
 | `memory` | A field's sightings may be forgotten once its source has sent this many other unfamiliar fields since the last one. It's 10,000 by default. |
 
 The column types are `bool`, `int32`, `int64`, `float64`, `text` and `json`, which holds lists and objects. Only `int32` widens, to `int64` or `float64`.
 
 ### What's up to you
 - **Senders choose the field names.** Quote them in SQL, and map them to names of your own if your database folds case or cuts long names short.
-- **Take `source` from a sender's credentials.** Each new name gets a new quota, and its own memory. Limit a record's bytes as you read it, too.
+- **Take `source` from a sender's credentials.** Each new name gets a new quota, and its own memory.
+- **Limit a record's bytes, and the length of its names.** `memory` counts names, not bytes, and a source that goes quiet keeps what it has. By default one source, even with no quota, can make a schema hold about 20,000 names, which is over 600 MB if each has 32 KB.
 - **Save each column's type and source** in the transaction that changes it. Pass them to `Schema.new` after a restart, or when you can't tell whether a save committed.
 - **Have one Schema for each table.** A copy grows by itself.
 
@@ -58,7 +59,7 @@ The column types are `bool`, `int32`, `int64`, `float64`, `text` and `json`, whi
 - A row that's valid stays valid, whatever is accepted later. Each cell of a valid row has a column that holds its value.
 - A row's cells and overflow rebuild exactly the record that was passed in.
 - A column only widens to a type that holds all of the old type's values, and a cell that's cast to it keeps its value.
-- A column only widens for a value that it can't hold, and is added or widened with the narrowest type that will do.
+- A column only widens for a value that it can't hold, and is added or widened with the narrowest type that will do. `int64` counts as narrower than `float64`.
 - No source adds more columns than its quota, counting those that were passed to `Schema.new`, and none is told that it's over its quota before then.
 - A record is rejected if, and only if, it has more overflow than `max_overflow`. It's never passed to `save`. Any other record is passed to `save` once, with the changes and the row that are returned.
 - A rejected record leaves the schema exactly as it was, including its sightings. So does a `save` that fails.
@@ -66,18 +67,20 @@ The column types are `bool`, `int32`, `int64`, `float64`, `text` and `json`, whi
 - No column is added until its source has really sent the field `sightings` times, in accepted records, with values that the column's type holds.
 - The record that makes it that many leaves the field with a column, unless the source's quota is used up. The count can only start again if the source sends `memory` other unfamiliar fields between two sightings.
 - No value goes to the overflow unless the reason given is true.
+- For each source, a schema holds the sightings of fewer than twice `memory` names, plus as many as that source's largest overflow had.
+- A restart from the same columns keeps every row valid and refills no quota. It can only be refused if the new policy lowers a quota.
 
-[proved.stet](proved.stet) has the laws about `save` and about whole streams.
+[proved.stet](proved.stet) has the laws about `save`, restarts and whole streams.
 
 ### Where the proofs stop
 - They begin at a `Record` and end at what `save` is given. They don't cover JSON, or what your database does.
-- A stream runs through one Schema, so a restart ends it. `Schema.new` is proved to keep the columns and the quota that they've used, and to start with no sightings.
+- A stream runs through one Schema, so a restart ends it, and the next starts with no sightings.
 - Those of `accept_with` are checked for a `save` that does nothing, one that may fail, and one that also records what it's given.
 
 ## What's only tested
-- That sightings are forgotten in the end, which bounds their memory.
 - That the earliest fields in a record get the last of a quota.
-- Reading and writing JSON and its numbers.
+- Reading and writing JSON and its numbers, and that a `json` cell loads back at any depth.
+- That a field which got a cell gets one again if its record is resent.
 - Whole streams, against a plain model and a stand-in database. They have failed saves, restarts under new policies, sources with their own quotas, and memory that fills up.
 
 ## What's checked at run time

@@ -1,5 +1,5 @@
-// Laws about what `save` is given, and about a whole stream of records. This file is only here for
-// its proofs.
+// Laws about what `save` is given, a restart, and a whole stream of records. This file is only here
+// for its proofs.
 
 import ./src/cell { ColumnType }
 import ./src/column { Columns, additions, count_added_by }

@@ -5,7 +5,7 @@ import ./number { Number }
 
 must only panic explicitly
 
-// A record's fields, by name. Their order doesn't matter.
+// A record's fields, by name. Their order only decides which get the last of a quota.
 pub type Record = Map<Text, Value>
 
 pub type Value = null | bool(Bool) | number(Number) | text(Text) | nested(Nested)
