@@ -43,7 +43,7 @@ With a real database, call `accept_with`, as [demo/main.stet](demo/main.stet) do
 |-|-|
 | `sightings` | How many times one source has to send a field, with values that one type holds. |
 | `quota`, `quotas` | How many columns each source may add, and the exceptions by source. |
-| `max_overflow` | The most fields that a record may put in the overflow. There's no limit by default. A rejected record isn't a sighting, so allow for all the new fields that an honest record may bring at once. |
+| `max_overflow` | The most fields that a record may put in the overflow. There's no limit by default. `unfamiliar` fields don't count, up to as many as the source would have quota left after the record's own new columns. `Rejected` says how many fields did count. |
 | `memory` | A field's sightings may be forgotten once its source has sent this many other unfamiliar fields since the last one. It's 10,000 by default. |
 
 The column types are `bool`, `int32`, `int64`, `float64`, `text` and `json`, which holds lists and objects. Only `int32` widens, to `int64` or `float64`.
@@ -61,7 +61,7 @@ The column types are `bool`, `int32`, `int64`, `float64`, `text` and `json`, whi
 - A column only widens to a type that holds all of the old type's values, and a cell that's cast to it keeps its value.
 - A column only widens for a value that it can't hold, and is added or widened with the narrowest type that will do. `int64` counts as narrower than `float64`.
 - No source adds more columns than its quota, counting those that were passed to `Schema.new`, and none is told that it's over its quota before then.
-- A record is rejected if, and only if, it has more overflow than `max_overflow`. It's never passed to `save`. Any other record is passed to `save` once, with the changes and the row that are returned.
+- A record is rejected if, and only if, more of its fields count toward `max_overflow` than that allows. It's never passed to `save`. Any other record is passed to `save` once, with the changes and the row that are returned.
 - A rejected record leaves the schema exactly as it was, including its sightings. So does a `save` that fails.
 - The returned changes are all that happened to the columns, and each returned cell has its column's type.
 - No column is added until its source has really sent the field `sightings` times, in accepted records, with values that the column's type holds.

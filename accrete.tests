@@ -5,7 +5,10 @@ fn with_column(name: Str, column_type: ColumnType) -> Schema {
 }
 
 fn send(edit live: Schema, text: Str, source: Str = "web") -> Accepted {
-  live.accept(source, parse_record(text))
+  sent = parse_record(text)
+  accepted = live.accept(source, sent)
+  expect accepted.row.rebuild() == sent
+  accepted
 }
 
 test "a value that fits its column needs no change" {
@@ -140,7 +143,7 @@ test "a restart doesn't refill a quota, and can't set one below what's been used
 }
 
 test "a record with too much overflow is rejected, and changes nothing" {
-  var live = Schema.new(Policy { sightings: 2, quota: 10, max_overflow: 2 })
+  var live = Schema.new(Policy { sightings: 2, quota: 2, max_overflow: 2 })
   for text in [`{"n":1}`, `{"n":2,"m":1}`] { _ = send(edit live, text) }
   before = copy live
 
@@ -150,11 +153,47 @@ test "a record with too much overflow is rejected, and changes nothing" {
     max_overflow: 2,
   }
 
-  expect live.columns == before.columns and live.quota_left("web") == 9
+  expect live.columns == before.columns and live.quota_left("web") == 1
   expect live.sightings("web", "m", :int32) == 1 and live.sightings("web", "a", :int32) == 0
 
   expect send(edit live, `{"n":1.5,"m":2,"a":1,"b":1}`).changes.values()
     == [:widen(:float64), :add(:int32)]
+}
+
+test "new fields don't count toward max_overflow while there's quota for them" {
+  text = `{"a":1,"b":1,"c":1,"d":1}`
+  var live = Schema.new(Policy { sightings: 3, quota: 4, max_overflow: 0 })
+  for _ in 0..2 {
+    expect send(edit live, text).reasons.values() == [Reason.unfamiliar; 4]
+  }
+
+  expect send(edit live, text).changes.values() == [Change.add(:int32); 4]
+
+  var short = Schema.new(Policy { ..live.policy, quota: 3 })
+  for _ in 0..3 {
+    expect send(edit short, text) fails Rejected { overflow: 1, max_overflow: 0 }
+  }
+}
+
+test "a record's own new columns leave less quota for its unfamiliar fields" {
+  var live = Schema.new(Policy { sightings: 2, quota: 2, max_overflow: 0 })
+  _ = send(edit live, `{"a":1}`)
+  expect send(edit live, each(`{"a":1,"b":1,"c":1}`, `{"c":1,"b":1,"a":1}`)) fails Rejected {
+    overflow: 1,
+    max_overflow: 0,
+  }
+
+  accepted = send(edit live, `{"a":1,"b":1}`)
+  expect accepted.changes["a"] == :add(:int32) and accepted.reasons["b"] == :unfamiliar
+}
+
+test "spare quota doesn't excuse a null or a conflict" {
+  var live = Schema.new(Policy { sightings: 2, quota: 10, max_overflow: 1 })
+  for _ in 0..2 { _ = send(edit live, `{"n":1}`) }
+  expect send(edit live, `{"n":"one","note":null,"new":1}`) fails Rejected {
+    overflow: 2,
+    max_overflow: 1,
+  }
 }
 
 test "a rejected record never reaches the caller's table" {

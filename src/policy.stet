@@ -13,9 +13,8 @@ pub data Policy {
   // The sources that have a quota of their own, in place of `quota`.
   quotas: Map<Text, Size> = Map(),
 
-  // A record is rejected if more of its fields than this would go to the overflow. A rejected
-  // record isn't a sighting, so allow for the most new fields that an honest record could have at
-  // once.
+  // A record is rejected if more of its fields than this would go to the overflow. Unfamiliar
+  // fields don't count, up to as many as the source would have quota left after the record.
   max_overflow: Size? = none,
 
   // A field's sightings may be forgotten once its source has sent this many other unfamiliar fields

@@ -45,7 +45,8 @@ pub type Reason =
 
 type Placement = cell(Cell) | overflow(Reason)
 
-// A record would have put more fields in the overflow than the policy allows.
+// A record would have put more fields in the overflow than the policy allows. `overflow` is how
+// many of them count toward the limit.
 pub data Rejected { overflow: Size, max_overflow: Size }
 
 pub Rejected is Shown {
@@ -156,7 +157,7 @@ pub fn Schema.accept_with<E>(
   claim if succeeds { @stays_bounded(old self, source, result.row.overflow) }
 
   accepted = @examine(source, record)
-  overflow = accepted.row.overflow.size
+  overflow = @counted_overflow(source, accepted)
   if @policy.max_overflow is some(max_overflow) and overflow > max_overflow {
     fail Rejected { overflow, max_overflow }
   }
@@ -164,6 +165,18 @@ pub fn Schema.accept_with<E>(
   save(accepted)
   @commit(source, accepted)
   accepted
+}
+
+// How many of a record's fields count toward `max_overflow`. Those that are on their way to a
+// column don't, or a record with enough new fields would be rejected forever.
+fn Schema.counted_overflow(self, source: Str, accepted: Accepted) -> Size {
+  proved require additions(accepted.changes) <= @quota_left(source)
+
+  claim result == @excess(source, accepted)
+
+  spare_quota = @quota_left(source) - accepted.changes.count((_, change) => change is :add(_))
+  unfamiliar = accepted.reasons.count((_, reason) => reason == :unfamiliar)
+  accepted.reasons.size - min(unfamiliar, spare_quota)
 }
 
 // Says where each field would go, without changing anything. It ignores `max_overflow`, so it can

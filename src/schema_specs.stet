@@ -3,7 +3,16 @@
 part of schema
 
 pub spec fn Schema.rejects(self, source: Str, record: Record) -> Bool {
-  @policy.max_overflow is some(limit) and @examine(source, record).row.overflow.size > limit
+  @policy.max_overflow is some(limit) and @excess(source, @examine(source, record)) > limit
+}
+
+// The fields that count toward `max_overflow`. Unfamiliar ones only do beyond the quota that would
+// be left.
+pub spec fn Schema.excess(self, source: Str, accepted: Accepted) -> Int {
+  reasons = accepted.reasons.values()
+  spare_quota = @quota_left(source) - additions(accepted.changes)
+  reasons.count(reason => reason is :untyped | :conflict | :over_quota)
+    + max(reasons.count(reason => reason == :unfamiliar) - spare_quota, 0)
 }
 
 // This schema is what `before` became by accepting the record, and `accepted` says all that

@@ -103,6 +103,16 @@ fn Model.quota_left(self, source: Source) -> Int {
   (@limits.quotas.get(source) else @limits.quota) - @adders.count(each => each == source)
 }
 
+// Call this once the record's columns have been added.
+fn Model.counted_overflow(self, source: Source, outcome: Outcome) -> Size {
+  var counted = 0, spare_quota = @quota_left(source)
+  for _, reason in outcome.reasons {
+    if reason == :unfamiliar and spare_quota > 0 { spare_quota -= 1 } else { counted += 1 }
+  }
+
+  counted
+}
+
 fn Model.remembered(self, source: Source, name: Name) -> List<Sighting> {
   @seen.filter(each => each.source == source and each.name == name and not each.is_forgotten)
 }
@@ -155,7 +165,14 @@ fn Database.save(edit self, source: Str, accepted: Accepted) {
 }
 
 // The rarer things that a stream can reach.
-type Event = rejection | widening | own_quota_used_up | forgetting | restart | refused_restart
+type Event =
+  | rejection
+  | excused_overflow
+  | widening
+  | own_quota_used_up
+  | forgetting
+  | restart
+  | refused_restart
 
 type Run {
   schema: Schema,
@@ -173,13 +190,13 @@ fn Run.arrive(edit self, arrival: Arrival) {
   examined = @schema.examine(source, record)
   expect Outcome { changes: examined.changes, reasons: examined.reasons } == outcome
 
-  overflow = outcome.reasons.size
+  overflow = next.counted_overflow(arrival.source, outcome)
   if @model.limits.max_overflow is some(max_overflow) and overflow > max_overflow {
     expect @schema.accept_with(
       source,
       record,
       each => @database.save(source, each),
-    ) fails Rejected { .. }
+    ) fails Rejected { overflow, max_overflow }
     @reached.add(:rejection)
   } else if arrival.save_fails {
     expect @schema.accept_with(source, record, _ => fail NotSaved {}) fails NotSaved {}
@@ -187,6 +204,10 @@ fn Run.arrive(edit self, arrival: Arrival) {
     expect @schema.accept_with(source, record, each => @database.save(source, each)) == examined
     @rows.push(examined.row)
     @model = next
+    if @model.limits.max_overflow is some(limit) and outcome.reasons.size > limit {
+      @reached.add(:excused_overflow)
+    }
+
     if outcome.changes.any((_, change) => change is :widen(_)) { @reached.add(:widening) }
     if outcome.reasons.values().has(:over_quota) and @model.limits.quotas.has(arrival.source) {
       @reached.add(:own_quota_used_up)
