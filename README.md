@@ -1,6 +1,6 @@
 # accrete
 
-A Stet package that grows a table's schema safely as unfamiliar records arrive. A field gets a column once its source has sent it often enough, a column widens only if nothing is lost, and every other value goes to the row's overflow. Each source has a quota of columns. The package does no I/O: it tells you which changes to make and what to store.
+A Stet package that grows a table's schema safely as unfamiliar records arrive. A field gets a column once its source has sent it often enough, a column widens once a source has needed that as often, and only if nothing is lost, and every other value goes to the row's overflow. Each source has a quota of columns. The package does no I/O: it tells you which changes to make and what to store.
 
 ## Using it
 Add it with `stet add PATH/TO/THIS/FOLDER local/accrete`.
@@ -18,11 +18,14 @@ test "a field earns a column, which then widens" {
   expect second.changes["price"] == :add(:int32) and second.row.cells["price"] == :int32(6)
 
   third = schema.accept("shop", accrete.parse_record(`{"price":2.5}`))
-  expect third.changes["price"] == :widen(:float64)
+  expect third.reasons["price"] == :too_wide
 
-  fourth = schema.accept("shop", accrete.parse_record(`{"price":"free"}`))
-  expect fourth.reasons["price"] == :conflict
-  expect accrete.encode_record(fourth.row.rebuild()) == `{"price":"free"}`
+  fourth = schema.accept("shop", accrete.parse_record(`{"price":0.5}`))
+  expect fourth.changes["price"] == :widen(:float64)
+
+  fifth = schema.accept("shop", accrete.parse_record(`{"price":"free"}`))
+  expect fifth.reasons["price"] == :conflict
+  expect accrete.encode_record(fifth.row.rebuild()) == `{"price":"free"}`
 }
 ```
 
@@ -35,16 +38,16 @@ With a real database, call `accept_with`, as [demo/main.stet](demo/main.stet) do
 | `schema.accept_with(source, record, save)` | The same, but the schema changes only once your `save` has succeeded. A rejected record isn't passed to `save`. |
 | `schema.examine(source, record)` | Says where each field would go, and changes nothing. |
 | `schema.is_valid(row)` | Whether a stored row fits the schema. |
-| `schema.columns`, `quota_left(source)`, `sightings(source, name, type)` | Where things stand. |
+| `schema.columns`, `quota_left(source)`, `sightings(source, name, type)` | Where things stand. Once a field has a column, its sightings are those toward widening it. |
 | `row.rebuild()`, `row.get(name)` | The original record, or one field of it. Load a row as `Row { cells, overflow }`, with no cell for a NULL. `Value.parse(text)` reads what a `json` column holds. |
 | `parse_record(text)`, `encode_record(record)` | Read and write a record, or an overflow, as JSON. A record is also just a `Map<Text, Value>`. |
 
 | In a `Policy` | Meaning |
 |-|-|
-| `sightings` | How many times one source has to send a field, with values that one type holds. |
+| `sightings` | How many times one source has to send a field, with values that one type holds, to add its column. It takes as many values that need the same wider type to widen it. |
 | `quota`, `quotas` | How many columns each source may add, and the exceptions by source. |
-| `max_overflow` | The most fields that a record may put in the overflow. There's no limit by default. `unfamiliar` fields don't count, up to as many as the source would have quota left after the record's own new columns. `Rejected` says how many fields did count. |
-| `memory` | A field's sightings may be forgotten once its source has sent this many other unfamiliar fields since the last one. It's 10,000 by default. |
+| `max_overflow` | The most fields that a record may put in the overflow. There's no limit by default. `unfamiliar` fields don't count, up to as many as the source would have quota left after the record's own new columns, and `too_wide` ones never do. `Rejected` says how many fields did count. |
+| `memory` | A field's sightings may be forgotten once its source has sent this many other unfamiliar fields since the last one. Those toward a widening are kept apart, and may be forgotten after this many other `too_wide` fields. It's 10,000 by default. |
 
 The column types are `bool`, `int32`, `int64`, `float64`, `text` and `json`, which holds lists and objects. Only `int32` widens, to `int64` or `float64`.
 

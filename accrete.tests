@@ -21,9 +21,82 @@ test "a value that fits its column needs no change" {
 test "a column widens once, and its earlier rows stay valid" {
   var live = with_column("n", :int32)
   first = send(edit live, `{"n":7}`)
+  for _ in 0..2 {
+    expect send(edit live, `{"n":7.5}`).reasons["n"] == :too_wide
+  }
+
   expect send(edit live, `{"n":7.5}`).changes["n"] == :widen(:float64)
   expect send(edit live, `{"n":8.5}`).changes.is_empty()
   expect live.is_valid(first.row) and first.row.rebuild() == parse_record(`{"n":7}`)
+}
+
+fn with_int32_columns(policy: Policy, names: [Str]) -> Schema {
+  Schema.new(policy, Map.of(names, name => (Text(name), Column { column_type: :int32 })))
+}
+
+test "a widening is earned by one source, for one type, and never counts toward max_overflow" {
+  var live = with_int32_columns(Policy { sightings: 3, quota: 5, max_overflow: 0 }, ["id"])
+  strays = [("other", "0.5"), ("app", "3000000000"), ("app", "3000000001"), ("app", "0.5")]
+  for (source, id) in strays {
+    stray = send(edit live, "\{\"id\":{id}\}", source)
+    expect stray.reasons["id"] == :too_wide and stray.changes.is_empty()
+  }
+
+  expect live.sightings("app", "id", :int64) == 2 and live.sightings("app", "id", :float64) == 1
+
+  accepted = send(edit live, `{"id":9007199254740993}`, "app")
+  expect accepted.changes["id"] == :widen(:int64)
+  expect accepted.row.cells["id"] == :int64(9007199254740993)
+
+  expect live.examine("app", parse_record(`{"id":0.5}`)).reasons["id"] == :conflict
+  expect send(edit live, `{"id":0.5}`, "app") fails Rejected { overflow: 1, max_overflow: 0 }
+}
+
+test "a widening needs no quota, and its sightings are lost on a restart" {
+  var live = with_int32_columns(Policy { sightings: 2, quota: 0 }, ["price"])
+  expect send(edit live, `{"price":2.5}`, "guest").reasons["price"] == :too_wide
+  expect send(edit live, `{"price":7}`, "guest").row.cells["price"] == :int32(7)
+
+  var restarted = Schema.new(live.policy, live.columns)
+  expect send(edit live, `{"price":-0}`, "guest").changes["price"] == :widen(:float64)
+  expect send(edit restarted, `{"price":-0}`, "guest").reasons["price"] == :too_wide
+}
+
+test "what was sent before a field had its column doesn't help to widen it" {
+  var live = Schema.new(Policy { sightings: 2, quota: 5 })
+  expect send(edit live, `{"n":0.5}`, "b").reasons["n"] == :unfamiliar
+  _ = send(edit live, `{"n":1}`, "a")
+  expect send(edit live, `{"n":1}`, "a").changes["n"] == :add(:int32)
+
+  // The 1 that "a" sent first was a sighting for float64 too.
+  source = each("a", "b")
+  expect send(edit live, `{"n":0.5}`, source).reasons["n"] == :too_wide
+  expect send(edit live, `{"n":0.5}`, source).changes["n"] == :widen(:float64)
+}
+
+test "a value in a rejected record doesn't help to widen a column" {
+  var live = with_int32_columns(Policy { sightings: 2, quota: 5, max_overflow: 0 }, ["n"])
+  expect send(edit live, `{"n":0.5,"note":null}`) fails Rejected { overflow: 1, max_overflow: 0 }
+  expect send(edit live, `{"n":0.5}`).reasons["n"] == :too_wide
+}
+
+test "unfamiliar and too-wide fields don't push each other out of memory" {
+  var live = with_int32_columns(Policy { sightings: 2, quota: 5, memory: 1 }, ["n"])
+  for text in [`{"new":1}`, `{"n":0.5}`] { _ = send(edit live, text) }
+  expect send(edit live, `{"new":1}`).changes["new"] == :add(:int32)
+  for i in 0..3 { _ = send(edit live, "\{\"junk {i}\":1\}") }
+  expect send(edit live, `{"n":0.5}`).changes["n"] == :widen(:float64)
+}
+
+test "a flood of too-wide fields is forgotten, though not within one record" {
+  names = ["a", "b", "c", "d", "e", "f"]
+  var live = with_int32_columns(Policy { sightings: 2, quota: 0, memory: 2 }, names)
+  for name in names { _ = send(edit live, "\{\"{name}\":0.5\}") }
+  expect names.map(name => live.sightings("web", name, :float64)) == [0, 0, 0, 0, 1, 1]
+
+  text = `{"a":0.5,"b":0.5,"c":0.5,"d":0.5}`
+  _ = send(edit live, text)
+  expect send(edit live, text).changes.keys() == ["a", "b", "c", "d"]
 }
 
 test "what no column holds goes to the overflow, with the reason" {
@@ -144,7 +217,7 @@ test "a restart doesn't refill a quota, and can't set one below what's been used
 
 test "a record with too much overflow is rejected, and changes nothing" {
   var live = Schema.new(Policy { sightings: 2, quota: 2, max_overflow: 2 })
-  for text in [`{"n":1}`, `{"n":2,"m":1}`] { _ = send(edit live, text) }
+  for text in [`{"n":1}`, `{"n":2,"m":1}`, `{"n":0.5}`] { _ = send(edit live, text) }
   before = copy live
 
   // It would have widened n, admitted m and counted a sighting of each of the others.
@@ -155,6 +228,7 @@ test "a record with too much overflow is rejected, and changes nothing" {
 
   expect live.columns == before.columns and live.quota_left("web") == 1
   expect live.sightings("web", "m", :int32) == 1 and live.sightings("web", "a", :int32) == 0
+  expect live.sightings("web", "n", :float64) == 1
 
   expect send(edit live, `{"n":1.5,"m":2,"a":1,"b":1}`).changes.values()
     == [:widen(:float64), :add(:int32)]

@@ -116,7 +116,7 @@ pub fn no_column_is_added_early(
   spec var was_early = false
   for arrival in stream {
     invariant identical(schema.policy, policy)
-    invariant schema.sightings(source, name, column_type) <= sent
+    invariant schema.column_sightings(source, name, column_type) <= sent
     invariant not was_early
 
     if receive(edit schema, arrival) is some(accepted) and arrival.source == source {
@@ -145,7 +145,7 @@ pub fn no_column_is_added_late(
   spec var since = SpecSet<Text>()  // The unfamiliar fields that were sent since this one last was.
   spec var was_late = false
   for arrival in stream {
-    invariant schema.columns.has(name) or schema.sightings(source, name, column_type) >= sent
+    invariant schema.columns.has(name) or schema.column_sightings(source, name, column_type) >= sent
     invariant sent == 0
       or schema.columns.has(name)
       or since.has_all(schema.seen_since(source, name))

@@ -6,6 +6,7 @@ const events = [
   ("shop", `{"item":"tea","price":4}`),
   ("shop", `{"item":"jam","price":6}`),
   ("shop", `{"item":"bun","price":2.5}`),
+  ("shop", `{"item":"egg","price":0.5}`),
   ("shop", `{"item":"pie","price":"free"}`),
   ("kiosk", `{"item":"tea","u1":1,"u2":1,"u3":1}`),
   ("kiosk", `{"item":"jam","u1":2,"u2":2,"u3":2}`),

@@ -9,6 +9,7 @@ test "the demo adds, widens, diverts and rejects" {
     .has(
       each(
         "  add column price as int32",
+        "  divert price: too_wide",
         "  widen column price to float64",
         `  insert (item="pie") with overflow {"price":"free"}`,
         "  divert u3: over_quota",

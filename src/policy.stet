@@ -4,7 +4,7 @@ pub type Positive = Int where it >= 1
 
 pub data Policy {
   // A field gets a column when one source has sent it this many times, with values that one type
-  // holds.
+  // holds. A column widens when one source has sent this many values that need the same wider type.
   sightings: Positive,
 
   // How many columns each source may ever add.
@@ -14,11 +14,12 @@ pub data Policy {
   quotas: Map<Text, Size> = Map(),
 
   // A record is rejected if more of its fields than this would go to the overflow. Unfamiliar
-  // fields don't count, up to as many as the source would have quota left after the record.
+  // fields don't count, up to as many as the source would have quota left after the record. Nor do
+  // those that are too wide.
   max_overflow: Size? = none,
 
   // A field's sightings may be forgotten once its source has sent this many other unfamiliar fields
-  // since the last one.
+  // since the last one. Those toward a widening have as much memory again, for too-wide fields.
   memory: Positive = 10_000,
 }
 

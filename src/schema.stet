@@ -4,7 +4,7 @@ part schema_specs
 
 import ./cell { Cell, ColumnType, has_type }
 import ./column {
-  Change, Columns, additions, apply, can_apply, change_to, count_added_by, is_changed_by,
+  Change, Column, Columns, additions, apply, can_apply, change_to, count_added_by, is_changed_by,
 }
 import ./policy { Policy }
 import ./record { Record, Value }
@@ -16,7 +16,12 @@ must only panic explicitly
 pub type Schema {
   pub readonly policy: Policy,
   pub readonly columns: Columns,
-  seen: Map<Text, Sightings> = Map(),  // By source.
+
+  // By source, the sightings toward new columns and toward wider ones. They're kept apart so that
+  // neither kind counts as the other, or pushes it out of memory.
+  seen: Map<Text, Sightings> = Map(),
+  seen_too_wide: Map<Text, Sightings> = Map(),
+
   added: Map<Text, Size>,  // By source. This saves counting the columns for each record.
 }
   claim every source: Text { count_added_by(@columns, source) <= @policy.quota_of(source) }
@@ -42,6 +47,7 @@ pub type Reason =
   | conflict    // The field's column can't hold the value, even by widening.
   | unfamiliar  // The source hasn't sent the field often enough yet.
   | over_quota  // The field would get a column, but the source has used up its quota.
+  | too_wide    // The source hasn't needed a wider column often enough yet.
 
 type Placement = cell(Cell) | overflow(Reason)
 
@@ -76,7 +82,10 @@ pub fn Schema.new(take policy: Policy, take columns: Columns = Map()) -> Schema 
   }
 
   claim if succeeds {
-    every source: Text, name: Text, each: ColumnType { result.sightings(source, name, each) == 0 }
+    every source: Text, name: Text, each: ColumnType {
+      result.column_sightings(source, name, each) == 0
+        and result.widening_sightings(source, name, each) == 0
+    }
   }
 
   claim if succeeds {
@@ -123,10 +132,19 @@ pub fn Schema.is_valid(self, row: Row) -> Bool {
   })
 }
 
-// How many times a source is remembered to have sent a field, before it had a column, with a value
-// that this type holds.
+// How many times a source is remembered to have sent a field with a value that this type holds.
+// Once the field has a column, the count starts again, and is of values that were too wide for it
+// and would have widened it to this type.
 pub fn Schema.sightings(self, source: Str, name: Str, column_type: ColumnType) -> Size {
-  @seen.get(source)?.count(name, column_type) else 0
+  claim result
+    == if @columns.has(name) {
+      @widening_sightings(source, name, column_type)
+    } else {
+      @column_sightings(source, name, column_type)
+    }
+
+  by_source = if @columns.has(name) { @seen_too_wide } else { @seen }
+  by_source.get(source)?.count(name, column_type) else 0
 }
 
 // Works out how to store a record, and grows the schema to suit. If storing it can fail, use
@@ -138,6 +156,7 @@ pub fn Schema.accept(edit self, source: Str, record: Record) -> Accepted fails R
   claim if succeeds { @has_counted(old self, source, record) }
   claim if succeeds { @forgot_only_stale(old self, source, result.row.overflow) }
   claim if succeeds { @stays_bounded(old self, source, result.row.overflow) }
+  claim if succeeds { @has_counted_too_wide(old self, source, result.row.overflow) }
 
   @accept_with(source, record, _ => {})
 }
@@ -155,6 +174,7 @@ pub fn Schema.accept_with<E>(
   claim if succeeds { @has_counted(old self, source, record) }
   claim if succeeds { @forgot_only_stale(old self, source, result.row.overflow) }
   claim if succeeds { @stays_bounded(old self, source, result.row.overflow) }
+  claim if succeeds { @has_counted_too_wide(old self, source, result.row.overflow) }
 
   accepted = @examine(source, record)
   overflow = @counted_overflow(source, accepted)
@@ -168,7 +188,7 @@ pub fn Schema.accept_with<E>(
 }
 
 // How many of a record's fields count toward `max_overflow`. Those that are on their way to a
-// column don't, or a record with enough new fields would be rejected forever.
+// column, or a wider one, don't. Otherwise a record with enough of them would be rejected forever.
 fn Schema.counted_overflow(self, source: Str, accepted: Accepted) -> Size {
   proved require additions(accepted.changes) <= @quota_left(source)
 
@@ -176,7 +196,8 @@ fn Schema.counted_overflow(self, source: Str, accepted: Accepted) -> Size {
 
   spare_quota = @quota_left(source) - accepted.changes.count((_, change) => change is :add(_))
   unfamiliar = accepted.reasons.count((_, reason) => reason == :unfamiliar)
-  accepted.reasons.size - min(unfamiliar, spare_quota)
+  too_wide = accepted.reasons.count((_, reason) => reason == :too_wide)
+  accepted.reasons.size - too_wide - min(unfamiliar, spare_quota)
 }
 
 // Says where each field would go, without changing anything. It ignores `max_overflow`, so it can
@@ -226,7 +247,7 @@ fn Schema.place(self, source: Str, name: Str, value: Value, has_quota: Bool) -> 
     }
   }
 
-  claim if result is :cell(cell) and not @columns.has(name) {
+  claim if result is :cell(cell) and @columns.get(name)?.column_type != cell.column_type() {
     @is_due(source, name, cell.column_type())
   }
 
@@ -237,7 +258,9 @@ fn Schema.place(self, source: Str, name: Str, value: Value, has_quota: Bool) -> 
 
   if @columns.get(name) is some(column) {
     cell = column.column_type.cell_or_wider(value) else return :overflow(:conflict)
-    return :cell(cell)
+    fits = cell.column_type() == column.column_type
+    if fits or @is_familiar(source, name, cell.column_type()) { return :cell(cell) }
+    return :overflow(:too_wide)
   }
 
   for column_type in ColumnType.all {
@@ -268,6 +291,7 @@ fn Schema.commit(edit self, source: Str, accepted: Accepted) {
   claim @has_counted(old self, source, accepted.row.overflow)
   claim @forgot_only_stale(old self, source, accepted.row.overflow)
   claim @stays_bounded(old self, source, accepted.row.overflow)
+  claim @has_counted_too_wide(old self, source, accepted.row.overflow)
 
   count = apply(edit @columns, source, accepted.changes)
   if count > 0 { @added.get_or_insert(source, 0) += count }
@@ -276,6 +300,7 @@ fn Schema.commit(edit self, source: Str, accepted: Accepted) {
   }
 
   @note_sightings(source, accepted.row.overflow)
+  @note_too_wide(source, accepted.row.overflow)
 }
 
 fn Schema.note_sightings(edit self, source: Str, overflow: Record) {
@@ -289,8 +314,8 @@ fn Schema.note_sightings(edit self, source: Str, overflow: Record) {
         and not _rest.has(field)
         and sends(overflow, field, each)
         and not @columns.has(field)
-      @sightings(other, field, each)
-        == (old self).sightings(other, field, each) + if is_counted { 1 } else { 0 }
+      @column_sightings(other, field, each)
+        == (old self).column_sightings(other, field, each) + if is_counted { 1 } else { 0 }
     }
 
     invariant every other: Text, field: Text {
@@ -318,4 +343,34 @@ fn Schema.note_sightings(edit self, source: Str, overflow: Record) {
       (old self).seen_since(source, name).union(@sighted_in(overflow)),
     )
   }
+}
+
+fn Schema.note_too_wide(edit self, source: Str, overflow: Record) {
+  claim @has_counted_too_wide(old self, source, overflow)
+
+  for name, value in overflow {
+    invariant every other: Text, field: Text, each: ColumnType {
+      is_counted =
+        other == source and not _rest.has(field) and needs(overflow, @columns, field, each)
+      @widening_sightings(other, field, each)
+        == (old self).widening_sightings(other, field, each) + if is_counted { 1 } else { 0 }
+    }
+
+    if @wider_type(name, value) is some(wider) {
+      @seen_too_wide.get_or_insert(source, Sightings.new()).note_for(name, wider)
+    }
+  }
+
+  if edit @seen_too_wide.get(source) is some(sightings) { sightings.forget_stale(@policy.memory) }
+}
+
+// The type that a field's column would have to widen to, to hold this value.
+fn Schema.wider_type(self, name: Str, value: Value) -> ColumnType? {
+  claim every each: ColumnType {
+    (result == each) == (@columns.get(name) is some(column) and would_widen(value, column, each))
+  }
+
+  current = try @columns.get(name)?.column_type
+  needed = try current.cell_or_wider(value)?.column_type()
+  if needed == current { none } else { needed }
 }

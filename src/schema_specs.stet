@@ -39,15 +39,63 @@ pub spec fn sends(record: Record, name: Str, column_type: ColumnType) -> Bool {
   record.get(name) is some(value) and column_type.holds(value)
 }
 
+// Whether a record has this field, with a value that would widen its column to this type.
+pub spec fn needs(record: Record, columns: Columns, name: Str, wider: ColumnType) -> Bool {
+  record.get(name) is some(value)
+    and columns.get(name) is some(column)
+    and would_widen(value, column, wider)
+}
+
+// The column can't hold the value, and this is the narrowest type it can widen to that does.
+spec fn would_widen(value: Value, column: Column, wider: ColumnType) -> Bool {
+  current = column.column_type
+  not current.holds(value)
+    and current.widens_to(wider)
+    and wider.holds(value)
+    and every each: ColumnType {
+      not (current.widens_to(each) and each.holds(value)) or Int(wider) <= Int(each)
+    }
+}
+
+// The sightings from before the field had a column.
+pub spec fn Schema.column_sightings(self, source: Str, name: Str, column_type: ColumnType) -> Int {
+  @seen.get(source)?.count(name, column_type) else 0
+}
+
+// The sightings since then.
+pub spec fn Schema.widening_sightings(self, source: Str, name: Str, wider: ColumnType) -> Int {
+  @seen_too_wide.get(source)?.count(name, wider) else 0
+}
+
 // Each field of the record that has no column was counted once, for this source alone. Any other
 // count is as it was, unless it's this source's and has been forgotten.
 pub spec fn Schema.has_counted(self, before: Schema, source: Str, record: Record) -> Bool {
   opaque
 
   every other: Text, name: Text, each: ColumnType {
-    earlier = before.sightings(other, name, each)
-    count = @sightings(other, name, each)
+    earlier = before.column_sightings(other, name, each)
+    count = @column_sightings(other, name, each)
     if other == source and sends(record, name, each) and not @columns.has(name) {
+      count == earlier + 1
+    } else {
+      count == earlier or (other == source and count == 0)
+    }
+  }
+}
+
+// Likewise for each field that's too wide for its column, and just the type that it needs.
+pub spec fn Schema.has_counted_too_wide(
+  self,
+  before: Schema,
+  source: Str,
+  overflow: Record,
+) -> Bool {
+  opaque
+
+  every other: Text, name: Text, each: ColumnType {
+    earlier = before.widening_sightings(other, name, each)
+    count = @widening_sightings(other, name, each)
+    if other == source and needs(overflow, @columns, name, each) {
       count == earlier + 1
     } else {
       count == earlier or (other == source and count == 0)
@@ -81,7 +129,7 @@ pub spec fn Schema.ages(
   }
 
   since.has_all(@seen_since(source, name)) and every each: ColumnType {
-    @sightings(source, name, each) >= before.sightings(source, name, each)
+    @column_sightings(source, name, each) >= before.column_sightings(source, name, each)
       or since.size() >= @policy.memory
   }
 }
@@ -145,11 +193,11 @@ pub spec fn Schema.older_size(self, source: Str) -> Int {
   if @seen.get(source) is some(sightings) { sightings.older_size() } else { 0 }
 }
 
-// No column is added early, and no value is diverted without a true reason.
+// No column is added or widened early, and no value is diverted without a true reason.
 pub spec fn Schema.justifies(self, source: Str, accepted: Accepted) -> Bool {
   has_quota = additions(accepted.changes) < @quota_left(source)
   (every name, change in accepted.changes {
-    if change is :add(column_type) { @is_due(source, name, column_type) }
+    if change is :add(column_type) | :widen(column_type) { @is_due(source, name, column_type) }
   })
     and every name, value in accepted.row.overflow {
       accepted.reasons.get(name) is some(reason)
@@ -206,6 +254,9 @@ spec fn Schema.is_reason(
       and not is_due
       and any each: ColumnType { each.holds(value) }
     :over_quota => not @columns.has(name) and is_due and not has_quota
+    :too_wide => @columns.get(name) is some(column) and any each: ColumnType {
+      would_widen(value, column, each) and not @is_due(source, name, each)
+    }
   }
 }
 

@@ -1,4 +1,5 @@
-// Counts how often one source has sent each field that has no column, in bounded memory.
+// Counts how often one source has sent each field that needs a column, or a wider one, in bounded
+// memory.
 
 import ./cell { ColumnType }
 import ./record { Value }
@@ -7,8 +8,8 @@ must only panic explicitly
 
 const type_count = ColumnType.all.size
 
-// For each column type, how many of a field's values it could have held. Counting by type keeps one
-// stray value from deciding what a column will be.
+// For each column type, how many of a field's values have counted for it. Counting by type keeps
+// one stray value from deciding what a column will be.
 type Tally = [Size; type_count]
 
 // A field moves to `recent` whenever it's seen, and `older` is dropped when `recent` fills up. So a
@@ -21,6 +22,7 @@ internal fn Sightings.count(self, name: Str, column_type: ColumnType) -> Size {
   @tally(name)[Int(column_type)]
 }
 
+// Counts a value for each type that holds it.
 internal fn Sightings.note(edit self, name: Str, value: Value) {
   claim every other: Text, each: ColumnType {
     @count(other, each)
@@ -38,6 +40,24 @@ internal fn Sightings.note(edit self, name: Str, value: Value) {
     if column_type.holds(value) { tally[Int(column_type)] += 1 }
   }
 
+  @recent[name] = tally
+}
+
+// Counts a value for this type alone.
+internal fn Sightings.note_for(edit self, name: Str, column_type: ColumnType) {
+  claim every other: Text, each: ColumnType {
+    @count(other, each)
+      == (old self).count(other, each) + if other == name and each == column_type { 1 } else { 0 }
+  }
+
+  claim every other: Text {
+    @is_recent(other) == (other == name or (old self).is_recent(other))
+  }
+
+  claim @recent_size() <= (old self).recent_size() + 1 and @older_size() == (old self).older_size()
+
+  var tally = @tally(name)
+  tally[Int(column_type)] += 1
   @recent[name] = tally
 }
 

@@ -52,8 +52,16 @@ fn Arrival.json(self) -> Text {
   "\{{@fields.map((name, sample) => "\"{name.name}\":{sample.text}").join(",")}\}"
 }
 
-// A value that was diverted for want of a column. `at` is its record's place in the history.
-data Sighting { at: Int, source: Source, name: Name, sample: Sample, is_forgotten: Bool = false }
+// A value that was diverted for want of a column, or of a wider one. `at` is its record's place in
+// the history.
+data Sighting {
+  at: Int,
+  source: Source,
+  name: Name,
+  counts_for: List<ColumnType>,
+  had_column: Bool,
+  is_forgotten: Bool = false,
+}
 
 // It keeps no counts, and searches all that it has seen instead.
 type Model {
@@ -73,8 +81,13 @@ fn Model.accept(edit self, arrival: Arrival) -> Outcome {
       outcome.reasons[name.name] = :untyped
     } else if @columns.get(name) is some(current) {
       if current == :int32 and sample is :large | :id | :fraction {
-        @columns[name] = types[0]
-        outcome.changes[name.name] = :widen(types[0])
+        if @sightings(arrival.source, name, types[0]) + 1 >= @limits.sightings {
+          @columns[name] = types[0]
+          outcome.changes[name.name] = :widen(types[0])
+        } else {
+          outcome.reasons[name.name] = :too_wide
+          @note(arrival.source, name, [types[0]])
+        }
       } else if not types.has(current) {
         outcome.reasons[name.name] = :conflict
       }
@@ -90,13 +103,21 @@ fn Model.accept(edit self, arrival: Arrival) -> Outcome {
         outcome.changes[name.name] = :add(due[0])
       }
 
-      if not @columns.has(name) {
-        @seen.push(Sighting { at: @history.size, source: arrival.source, name, sample })
-      }
+      if not @columns.has(name) { @note(arrival.source, name, types) }
     }
   }
 
   outcome
+}
+
+fn Model.note(edit self, source: Source, name: Name, counts_for: [ColumnType]) {
+  @seen.push(Sighting {
+    at: @history.size,
+    source,
+    name,
+    counts_for,
+    had_column: @columns.has(name),
+  })
 }
 
 fn Model.quota_left(self, source: Source) -> Int {
@@ -107,25 +128,31 @@ fn Model.quota_left(self, source: Source) -> Int {
 fn Model.counted_overflow(self, source: Source, outcome: Outcome) -> Size {
   var counted = 0, spare_quota = @quota_left(source)
   for _, reason in outcome.reasons {
+    if reason == :too_wide { continue }
     if reason == :unfamiliar and spare_quota > 0 { spare_quota -= 1 } else { counted += 1 }
   }
 
   counted
 }
 
+// A source's sightings of the kind that this field needs now.
+fn Model.seen_alike(self, source: Source, name: Name) -> List<Sighting> {
+  @seen.filter(each => each.source == source and each.had_column == @columns.has(name))
+}
+
 fn Model.remembered(self, source: Source, name: Name) -> List<Sighting> {
-  @seen.filter(each => each.source == source and each.name == name and not each.is_forgotten)
+  @seen_alike(source, name).filter(each => each.name == name and not each.is_forgotten)
 }
 
 fn Model.sightings(self, source: Source, name: Name, column_type: ColumnType) -> Int {
-  @remembered(source, name).count(each => each.sample.types().has(column_type))
+  @remembered(source, name).count(each => each.counts_for.has(column_type))
 }
 
 // A policy says when a field may be forgotten, and not when it must be. So the model forgets what
 // the schema has, after checking that it was allowed to.
 fn Model.forget(edit self, source: Source, name: Name) {
   latest = @remembered(source, name).last()?.at else return
-  since = @seen.filter(each => each.source == source and each.at > latest)
+  since = @seen_alike(source, name).filter(each => each.at > latest)
   expect Set.of(since.map(each => each.name)).size >= @limits.policy().memory
 
   for edit each in @seen {
@@ -168,6 +195,7 @@ fn Database.save(edit self, source: Str, accepted: Accepted) {
 type Event =
   | rejection
   | excused_overflow
+  | too_wide
   | widening
   | own_quota_used_up
   | forgetting
@@ -208,6 +236,7 @@ fn Run.arrive(edit self, arrival: Arrival) {
       @reached.add(:excused_overflow)
     }
 
+    if outcome.reasons.values().has(:too_wide) { @reached.add(:too_wide) }
     if outcome.changes.any((_, change) => change is :widen(_)) { @reached.add(:widening) }
     if outcome.reasons.values().has(:over_quota) and @model.limits.quotas.has(arrival.source) {
       @reached.add(:own_quota_used_up)
@@ -238,7 +267,6 @@ fn Run.compare(edit self) {
   for source in Source.all {
     expect @schema.quota_left(source.name) == @model.quota_left(source)
     for name in Name.all {
-      if @model.columns.has(name) { continue }
       counts = ColumnType.all.map(each => @schema.sightings(source.name, name.name, each))
       if counts.all(count => count == 0) { @model.forget(source, name) }
       for at, each in ColumnType.all { expect counts[at] == @model.sightings(source, name, each) }
