@@ -48,6 +48,7 @@ With a real database, call `accept_with`, as [demo/main.stet](demo/main.stet) do
 | `quota`, `quotas` | How many columns each source may add, and the exceptions by source. |
 | `max_overflow` | The most fields that a record may put in the overflow. There's no limit by default. `unfamiliar` fields don't count, up to as many as the source would have quota left after the record's own new columns, and `too_wide` ones never do. `Rejected` says how many fields did count. |
 | `memory` | A field's sightings may be forgotten once its source has sent this many other unfamiliar fields since the last one. Those toward a widening are kept apart, and may be forgotten after this many other `too_wide` fields. It's 10,000 by default. |
+| `max_name` | The most bytes of UTF-8 in the name of a new column. It's 256 by default. A field with a longer name and no column goes to the overflow as `long_name`, and nothing of its name is kept. |
 
 The column types are `bool`, `int32`, `int64`, `float64`, `text` and `json`, which holds lists and objects. Only `int32` widens, to `int64` or `float64`.
 
@@ -68,7 +69,7 @@ The column types are `bool`, `int32`, `int64`, `float64`, `text` and `json`, whi
 - A rejected record leaves the schema exactly as it was, including its sightings. So does a `save` that fails.
 - The returned changes are all that happened to the columns, and each returned cell has its column's type.
 - No column is added until its source has really sent the field `sightings` times, in accepted records, with values that the column's type holds.
-- The record that makes it that many leaves the field with a column, unless the source's quota is used up. The count can only start again if the source sends `memory` other unfamiliar fields between two sightings.
+- The record that makes it that many leaves the field with a column, unless its name is too long or the source's quota is used up. The count can only start again if the source sends `memory` other unfamiliar fields between two sightings.
 - No value goes to the overflow unless the reason given is true.
 - For each source, a schema holds the sightings of fewer than twice `memory` names, plus as many as that source's largest overflow had.
 - A restart from the same columns keeps every row valid and refills no quota. It can only be refused if the new policy lowers a quota.

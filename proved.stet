@@ -129,8 +129,9 @@ pub fn no_column_is_added_early(
   proof_only(not was_early)
 }
 
-// A field that has been sent often enough has a column, unless its source has no quota left. Its
-// sightings only lapse if the source sends `memory` other unfamiliar fields between two of them.
+// A field that has been sent often enough has a column, unless its name is too long or its source
+// has no quota left. Its sightings only lapse if the source sends `memory` other unfamiliar fields
+// between two of them.
 pub fn no_column_is_added_late(
   edit schema: Schema,
   source: Str,
@@ -172,7 +173,7 @@ pub fn no_column_is_added_late(
       )
 
       spec since = if unfamiliar.has(name) { SpecSet<Text>() } else { since.union(unfamiliar) }
-      spec is_sent = sends(arrival.record, name, column_type)
+      spec is_sent = sends(arrival.record, name, column_type) and name.size <= policy.max_name
       spec sent = if is_sent { sent + 1 } else if since.size() < policy.memory { sent } else { 0 }
       spec is_due = is_sent and sent >= policy.sightings and schema.quota_left(source) > 0
       spec was_late = was_late or (is_due and not schema.columns.has(name))

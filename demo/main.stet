@@ -10,6 +10,7 @@ const events = [
   ("shop", `{"item":"pie","price":"free"}`),
   ("kiosk", `{"item":"tea","u1":1,"u2":1,"u3":1}`),
   ("kiosk", `{"item":"jam","u1":2,"u2":2,"u3":2}`),
+  ("kiosk", `{"item":"bun","session_5f3a9c0e7b21":1}`),
   ("kiosk", `{"u4":1,"u5":1,"u6":1,"u7":1,"u8":1}`),
 ]
 
@@ -29,7 +30,7 @@ fn save(accepted: Accepted) {
 }
 
 fn main() {
-  var schema = Schema.new(Policy { sightings: 2, quota: 2, max_overflow: 4 })
+  var schema = Schema.new(Policy { sightings: 2, quota: 2, max_overflow: 4, max_name: 16 })
   for (source, text) in events {
     Console.print("{source} sends {text}")
     _ = schema.accept_with(source, accrete.parse_record(text), save) catch Rejected(rejected) {

@@ -13,6 +13,7 @@ test "the demo adds, widens, diverts and rejects" {
         "  widen column price to float64",
         `  insert (item="pie") with overflow {"price":"free"}`,
         "  divert u3: over_quota",
+        "  divert session_5f3a9c0e7b21: long_name",
         "  rejected: 5 of the record's fields would overflow, and max_overflow is 4",
       )
     )

@@ -21,6 +21,9 @@ pub data Policy {
   // A field's sightings may be forgotten once its source has sent this many other unfamiliar fields
   // since the last one. Those toward a widening have as much memory again, for too-wide fields.
   memory: Positive = 10_000,
+
+  // The most bytes of UTF-8 in the name of a new column. Nothing is remembered of a longer name.
+  max_name: Positive = 256,
 }
 
 pub fn Policy.quota_of(self, source: Str) -> Size { @quotas.get(source) else @quota }

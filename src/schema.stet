@@ -48,6 +48,7 @@ pub type Reason =
   | unfamiliar  // The source hasn't sent the field often enough yet.
   | over_quota  // The field would get a column, but the source has used up its quota.
   | too_wide    // The source hasn't needed a wider column often enough yet.
+  | long_name   // The field has no column, and its name is too long for a new one.
 
 type Placement = cell(Cell) | overflow(Reason)
 
@@ -243,7 +244,7 @@ fn Schema.place(self, source: Str, name: Str, value: Value, has_quota: Bool) -> 
     if @columns.get(name) is some(column) {
       column.column_type.fits_in(cell.column_type())
     } else {
-      has_quota
+      has_quota and name.size <= @policy.max_name
     }
   }
 
@@ -262,6 +263,8 @@ fn Schema.place(self, source: Str, name: Str, value: Value, has_quota: Bool) -> 
     if fits or @is_familiar(source, name, cell.column_type()) { return :cell(cell) }
     return :overflow(:too_wide)
   }
+
+  if name.size > @policy.max_name { return :overflow(:long_name) }
 
   for column_type in ColumnType.all {
     if @is_familiar(source, name, column_type) and column_type.cell_for(value) is some(cell) {
@@ -313,7 +316,7 @@ fn Schema.note_sightings(edit self, source: Str, overflow: Record) {
       is_counted = other == source
         and not _rest.has(field)
         and sends(overflow, field, each)
-        and not @columns.has(field)
+        and @could_add(field)
       @column_sightings(other, field, each)
         == (old self).column_sightings(other, field, each) + if is_counted { 1 } else { 0 }
     }
@@ -330,7 +333,7 @@ fn Schema.note_sightings(edit self, source: Str, overflow: Record) {
     invariant @recent_size(source) <= (old self).recent_size(source) + overflow.size - _rest.size()
     invariant @older_size(source) == (old self).older_size(source)
 
-    if has_type(value) and not @columns.has(name) {
+    if has_type(value) and not @columns.has(name) and name.size <= @policy.max_name {
       @seen.get_or_insert(source, Sightings.new()).note(name, value)
     }
   }

@@ -11,7 +11,7 @@ pub spec fn Schema.rejects(self, source: Str, record: Record) -> Bool {
 pub spec fn Schema.excess(self, source: Str, accepted: Accepted) -> Int {
   reasons = accepted.reasons.values()
   spare_quota = @quota_left(source) - additions(accepted.changes)
-  reasons.count(reason => reason is :untyped | :conflict | :over_quota)
+  reasons.count(reason => reason is :untyped | :conflict | :over_quota | :long_name)
     + max(reasons.count(reason => reason == :unfamiliar) - spare_quota, 0)
 }
 
@@ -67,7 +67,12 @@ pub spec fn Schema.widening_sightings(self, source: Str, name: Str, wider: Colum
   @seen_too_wide.get(source)?.count(name, wider) else 0
 }
 
-// Each field of the record that has no column was counted once, for this source alone. Any other
+// The field has no column, and its name is short enough for one.
+pub spec fn Schema.could_add(self, name: Str) -> Bool {
+  not @columns.has(name) and name.size <= @policy.max_name
+}
+
+// Each field of the record that could be added was counted once, for this source alone. Any other
 // count is as it was, unless it's this source's and has been forgotten.
 pub spec fn Schema.has_counted(self, before: Schema, source: Str, record: Record) -> Bool {
   opaque
@@ -75,7 +80,7 @@ pub spec fn Schema.has_counted(self, before: Schema, source: Str, record: Record
   every other: Text, name: Text, each: ColumnType {
     earlier = before.column_sightings(other, name, each)
     count = @column_sightings(other, name, each)
-    if other == source and sends(record, name, each) and not @columns.has(name) {
+    if other == source and sends(record, name, each) and @could_add(name) {
       count == earlier + 1
     } else {
       count == earlier or (other == source and count == 0)
@@ -134,17 +139,16 @@ pub spec fn Schema.ages(
   }
 }
 
-// The fields that have no column, though some type holds their value.
+// The fields that could be added, and have a value that some type holds.
 pub spec fn Schema.sighted_in(self, record: Record) -> SpecSet<Text> {
   opaque
 
   claim every name: Text {
-    result.has(name)
-      == (not @columns.has(name) and any each: ColumnType { sends(record, name, each) })
+    result.has(name) == (@could_add(name) and any each: ColumnType { sends(record, name, each) })
   }
 
   SpecSet.of(record.keys())
-    .filter(name => not @columns.has(name) and any each: ColumnType { sends(record, name, each) })
+    .filter(name => @could_add(name) and any each: ColumnType { sends(record, name, each) })
 }
 
 // The fields that are pushing this one out of its source's memory.
@@ -193,11 +197,15 @@ pub spec fn Schema.older_size(self, source: Str) -> Int {
   if @seen.get(source) is some(sightings) { sightings.older_size() } else { 0 }
 }
 
-// No column is added or widened early, and no value is diverted without a true reason.
+// No column is added or widened early, no new one has a long name, and no value is diverted without
+// a true reason.
 pub spec fn Schema.justifies(self, source: Str, accepted: Accepted) -> Bool {
   has_quota = additions(accepted.changes) < @quota_left(source)
   (every name, change in accepted.changes {
-    if change is :add(column_type) | :widen(column_type) { @is_due(source, name, column_type) }
+    match change {
+      :add(column_type) => @could_add(name) and @is_due(source, name, column_type)
+      :widen(column_type) => @is_due(source, name, column_type)
+    }
   })
     and every name, value in accepted.row.overflow {
       accepted.reasons.get(name) is some(reason)
@@ -250,13 +258,14 @@ spec fn Schema.is_reason(
     :untyped => every each: ColumnType { not each.holds(value) }
     :conflict => @columns.get(name) is some(column)
       and every each: ColumnType { not (column.column_type.fits_in(each) and each.holds(value)) }
-    :unfamiliar => not @columns.has(name)
-      and not is_due
-      and any each: ColumnType { each.holds(value) }
-    :over_quota => not @columns.has(name) and is_due and not has_quota
+    :unfamiliar => @could_add(name) and not is_due and any each: ColumnType { each.holds(value) }
+    :over_quota => @could_add(name) and is_due and not has_quota
     :too_wide => @columns.get(name) is some(column) and any each: ColumnType {
       would_widen(value, column, each) and not @is_due(source, name, each)
     }
+    :long_name => not @columns.has(name)
+      and name.size > @policy.max_name
+      and any each: ColumnType { each.holds(value) }
   }
 }
 

@@ -21,20 +21,22 @@ table Sample | text: Str              | held_by: Str {
 }
 
 type Source = web | app
-type Name = a | b | c | d | e | f | g | h
+type Name = a | b | c | d | e | f | gg | hhh
 type Few = Int where 0 <= it <= 3
 type Several = Int where 1 <= it <= 4
 data Arrival { source: Source, fields: Map<Name, Sample>, save_fails: Bool }
 data Outcome { changes: Map<Text, Change> = Map(), reasons: Map<Text, Reason> = Map() }
 data NotSaved {}
 
-// A policy with numbers so small that a stream reaches them. With no `memory`, it has the default.
+// A policy with numbers so small that a stream reaches them. With no `memory` or `max_name`, it has
+// the default.
 data Limits {
   sightings: Several,
   quota: Few,
   quotas: Map<Source, Few>,
   max_overflow: Few?,
   memory: Several?,
+  max_name: Several?,
 }
 
 type Step = arrive(Arrival) | restart(Limits)
@@ -43,6 +45,7 @@ fn Limits.policy(self) -> Policy {
   var policy = Policy { sightings: @sightings, quota: @quota, max_overflow: @max_overflow }
   for source, quota in @quotas { policy.quotas[source.name] = quota }
   if @memory is some(memory) { policy.memory = memory }
+  if @max_name is some(max_name) { policy.max_name = max_name }
   policy
 }
 
@@ -68,7 +71,7 @@ type Model {
   limits: Limits,
   history: List<Arrival> = [],
   seen: List<Sighting> = [],  // Since the last restart.
-  columns: Map<Name, ColumnType> = Map(),
+  columns: Map<Name, ColumnType>,
   adders: List<Source> = [],
 }
 
@@ -91,6 +94,8 @@ fn Model.accept(edit self, arrival: Arrival) -> Outcome {
       } else if not types.has(current) {
         outcome.reasons[name.name] = :conflict
       }
+    } else if @limits.max_name is some(max_name) and name.name.size > max_name {
+      outcome.reasons[name.name] = :long_name
     } else {
       due = types.filter(each => @sightings(arrival.source, name, each) + 1 >= @limits.sightings)
       if due.is_empty() {
@@ -162,7 +167,7 @@ fn Model.forget(edit self, source: Source, name: Name) {
 
 // Like a strict database, it takes only cells of their column's exact type, casts the ones that it
 // has when a column widens, and keeps the overflow as JSON text.
-type Database { columns: Columns = Map(), rows: List<SavedRow> = [] }
+type Database { columns: Columns, rows: List<SavedRow> = [] }
 data SavedRow { cells: Map<Text, Cell>, overflow: Text }
 
 fn Database.save(edit self, source: Str, accepted: Accepted) {
@@ -195,17 +200,20 @@ fn Database.save(edit self, source: Str, accepted: Accepted) {
 type Event =
   | rejection
   | excused_overflow
+  | long_name
   | too_wide
   | widening
+  | earned_widening
   | own_quota_used_up
   | forgetting
+  | forgetting_too_wide
   | restart
   | refused_restart
 
 type Run {
   schema: Schema,
   model: Model,
-  database: Database = Database {},
+  database: Database,
   rows: List<Row> = [],
   reached: Set<Event> = Set(),
 }
@@ -236,8 +244,13 @@ fn Run.arrive(edit self, arrival: Arrival) {
       @reached.add(:excused_overflow)
     }
 
+    if outcome.reasons.values().has(:long_name) { @reached.add(:long_name) }
     if outcome.reasons.values().has(:too_wide) { @reached.add(:too_wide) }
-    if outcome.changes.any((_, change) => change is :widen(_)) { @reached.add(:widening) }
+    if outcome.changes.any((_, change) => change is :widen(_)) {
+      @reached.add(:widening)
+      if @model.limits.sightings > 1 { @reached.add(:earned_widening) }
+    }
+
     if outcome.reasons.values().has(:over_quota) and @model.limits.quotas.has(arrival.source) {
       @reached.add(:own_quota_used_up)
     }
@@ -273,11 +286,22 @@ fn Run.compare(edit self) {
     }
   }
 
-  if @model.seen.any(each => each.is_forgotten) { @reached.add(:forgetting) }
+  for each in @model.seen {
+    if each.is_forgotten {
+      @reached.add(if each.had_column { :forgetting_too_wide } else { :forgetting })
+    }
+  }
 }
 
-fn check_stream(limits: Limits, stream: [Step]) -> Set<Event> {
-  var run = Run { schema: Schema.new(limits.policy()), model: Model { limits } }
+// The table begins with an int32 column for each name that's declared.
+fn check_stream(limits: Limits, declared: [Name], stream: [Step]) -> Set<Event> {
+  columns = Map.of(declared, name => (Text(name.name), Column { column_type: :int32 }))
+  var run = Run {
+    schema: Schema.new(limits.policy(), columns),
+    model: Model { limits, columns: Map.of(declared, name => (name, ColumnType.int32)) },
+    database: Database { columns },
+  }
+
   for step in stream {
     match step {
       :arrive(arrival) => run.arrive(arrival)
@@ -308,9 +332,10 @@ fn check_stream(limits: Limits, stream: [Step]) -> Set<Event> {
 
 test "any stream agrees with the model, and is rebuilt from the database" (
   limits: Limits,
+  declared: List<Name>,
   stream: List<Step>,
 ) {
-  _ = check_stream(limits, stream)
+  _ = check_stream(limits, declared, stream)
 }
 
 fn random_limits(edit rng: random.Rng) -> Limits {
@@ -320,6 +345,7 @@ fn random_limits(edit rng: random.Rng) -> Limits {
     quotas: Map.of(Source.all.filter(_ => rng.below(2) == 0), source => (source, rng.below(4))),
     max_overflow: if rng.below(3) > 0 { 3 } else { none },
     memory: if rng.below(3) > 0 { 1 + rng.below(4) } else { none },
+    max_name: if rng.below(3) > 0 { 1 + rng.below(3) } else { none },
   }
 }
 
@@ -339,7 +365,8 @@ fn random_step(edit rng: random.Rng) -> Step {
 fn check_long_stream(seed: Size) -> Set<Event> {
   var rng = random.new(seed)
   limits = random_limits(edit rng)
-  check_stream(limits, List.filled_by(80, _ => random_step(edit rng)))
+  declared = if rng.below(2) == 0 { Name.all.filter(_ => rng.below(4) > 0) } else { [] }
+  check_stream(limits, declared, List.filled_by(80, _ => random_step(edit rng)))
 }
 
 // Generated streams are mostly too short to admit a field and then widen it.
