@@ -267,7 +267,7 @@ fn Schema.place(self, source: Str, name: Str, value: Value, has_quota: Bool) -> 
   if name.size > @policy.max_name { return :overflow(:long_name) }
 
   for column_type in ColumnType.all {
-    if @is_familiar(source, name, column_type) and column_type.cell_for(value) is some(cell) {
+    if column_type.cell_for(value) is some(cell) and @is_familiar(source, name, column_type) {
       return if has_quota { :cell(cell) } else { :overflow(:over_quota) }
     }
   }
