@@ -359,6 +359,12 @@ fn Schema.note_too_wide(edit self, source: Str, overflow: Record) {
         == (old self).widening_sightings(other, field, each) + if is_counted { 1 } else { 0 }
     }
 
+    invariant every field: Text, each: ColumnType {
+      if not _rest.has(field) and needs(overflow, @columns, field, each) {
+        @seen_too_wide.get(source) is some(sightings) and sightings.is_recent(field)
+      }
+    }
+
     if @wider_type(name, value) is some(wider) {
       @seen_too_wide.get_or_insert(source, Sightings.new()).note_for(name, wider)
     }
