@@ -30,6 +30,7 @@ pub type Accepted = schema.Accepted
 pub type Reason = schema.Reason
 pub type Rejected = schema.Rejected
 pub type QuotaTooLow = schema.QuotaTooLow
+pub type Goal = schema.Goal  // Only claims use this.
 
 // Reads a JSON object as a record. No number is rounded. Fails on half a surrogate pair, or on a
 // name that's repeated in the record or in a value's first 99 levels.

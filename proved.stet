@@ -6,7 +6,7 @@ import ./src/column { Columns, additions, count_added_by }
 import ./src/policy { Policy }
 import ./src/record { Record }
 import ./src/row { Row }
-import ./src/schema { Accepted, Rejected, Schema, sends, subset_is_no_larger }
+import ./src/schema { Accepted, Goal, Rejected, Schema, sends, subset_is_no_larger }
 
 pub data Arrival { source: Text, record: Record, save_fails: Bool }
 
@@ -116,7 +116,7 @@ pub fn no_column_is_added_early(
   spec var was_early = false
   for arrival in stream {
     invariant identical(schema.policy, policy)
-    invariant schema.column_sightings(source, name, column_type) <= sent
+    invariant schema.count(:column, source, name, column_type) <= sent
     invariant not was_early
 
     if receive(edit schema, arrival) is some(accepted) and arrival.source == source {
@@ -146,10 +146,10 @@ pub fn no_column_is_added_late(
   spec var since = SpecSet<Text>()  // The unfamiliar fields that were sent since this one last was.
   spec var was_late = false
   for arrival in stream {
-    invariant schema.columns.has(name) or schema.column_sightings(source, name, column_type) >= sent
+    invariant schema.columns.has(name) or schema.count(:column, source, name, column_type) >= sent
     invariant sent == 0
       or schema.columns.has(name)
-      or since.has_all(schema.seen_since(source, name))
+      or since.has_all(schema.seen_since(:column, source, name))
     invariant not was_late
 
     spec before = schema
@@ -157,7 +157,7 @@ pub fn no_column_is_added_late(
       spec unfamiliar = unfamiliar_fields(accepted)
 
       // The schema noted just those fields, so any that pushed this one out were really sent.
-      spec sighted = schema.sighted_in(accepted.row.overflow)
+      spec sighted = schema.sighted_in(:column, accepted.row.overflow)
       prove every other: Text {
         if sighted.has(other) { unfamiliar.has(other) }
       }
@@ -166,9 +166,9 @@ pub fn no_column_is_added_late(
         if unfamiliar.has(other) { sighted.has(other) }
       }
 
-      prove schema.ages(before, source, name, sighted)
+      prove schema.ages(before, :column, source, name, sighted)
       proof subset_is_no_larger(
-        before.seen_since(source, name).union(sighted),
+        before.seen_since(:column, source, name).union(sighted),
         since.union(unfamiliar),
       )
 
@@ -184,7 +184,8 @@ pub fn no_column_is_added_late(
 }
 
 // However many names a source floods it with, a schema holds fewer than twice `memory` of them,
-// beyond one record's overflow. That limits how many there are, and not how long they are.
+// beyond one record's overflow. That goes for fields that need a column, and again for those that
+// need a wider one.
 pub fn a_flood_is_forgotten(
   policy: Policy,
   columns: Columns,
@@ -196,15 +197,15 @@ pub fn a_flood_is_forgotten(
   var schema = Schema.new(policy, columns)
   spec var widest = 0
   for arrival in stream {
-    invariant schema.recent_size(source) < policy.memory
-    invariant schema.older_size(source) < policy.memory + widest
+    invariant every goal: Goal { schema.recent_size(goal, source) < policy.memory }
+    invariant every goal: Goal { schema.older_size(goal, source) < policy.memory + widest }
 
     if receive(edit schema, arrival) is some(accepted) and arrival.source == source {
       spec widest = max(widest, accepted.row.overflow.size)
     }
   }
 
-  proof_only(schema.names_held(source) < 2 * policy.memory + widest)
+  proof_only(every goal: Goal { schema.names_held(goal, source) < 2 * policy.memory + widest })
 }
 
 // The fields that were diverted for want of a column.

@@ -83,14 +83,13 @@ pub fn Schema.new(take policy: Policy, take columns: Columns = Map()) -> Schema 
   }
 
   claim if succeeds {
-    every source: Text, name: Text, each: ColumnType {
-      result.column_sightings(source, name, each) == 0
-        and result.widening_sightings(source, name, each) == 0
+    every goal: Goal, source: Text, name: Text, each: ColumnType {
+      result.count(goal, source, name, each) == 0
     }
   }
 
   claim if succeeds {
-    every source: Text { result.names_held(source) == 0 }
+    every goal: Goal, source: Text { result.names_held(goal, source) == 0 }
   }
 
   var added = Map<Text, Size>()
@@ -138,11 +137,7 @@ pub fn Schema.is_valid(self, row: Row) -> Bool {
 // and would have widened it to this type.
 pub fn Schema.sightings(self, source: Str, name: Str, column_type: ColumnType) -> Size {
   claim result
-    == if @columns.has(name) {
-      @widening_sightings(source, name, column_type)
-    } else {
-      @column_sightings(source, name, column_type)
-    }
+    == @count(if @columns.has(name) { :widening } else { :column }, source, name, column_type)
 
   by_source = if @columns.has(name) { @seen_too_wide } else { @seen }
   by_source.get(source)?.count(name, column_type) else 0
@@ -157,7 +152,6 @@ pub fn Schema.accept(edit self, source: Str, record: Record) -> Accepted fails R
   claim if succeeds { @has_counted(old self, source, record) }
   claim if succeeds { @forgot_only_stale(old self, source, result.row.overflow) }
   claim if succeeds { @stays_bounded(old self, source, result.row.overflow) }
-  claim if succeeds { @has_counted_too_wide(old self, source, result.row.overflow) }
 
   @accept_with(source, record, _ => {})
 }
@@ -175,7 +169,6 @@ pub fn Schema.accept_with<E>(
   claim if succeeds { @has_counted(old self, source, record) }
   claim if succeeds { @forgot_only_stale(old self, source, result.row.overflow) }
   claim if succeeds { @stays_bounded(old self, source, result.row.overflow) }
-  claim if succeeds { @has_counted_too_wide(old self, source, result.row.overflow) }
 
   accepted = @examine(source, record)
   overflow = @counted_overflow(source, accepted)
@@ -294,16 +287,14 @@ fn Schema.commit(edit self, source: Str, accepted: Accepted) {
   claim @has_counted(old self, source, accepted.row.overflow)
   claim @forgot_only_stale(old self, source, accepted.row.overflow)
   claim @stays_bounded(old self, source, accepted.row.overflow)
-  claim @has_counted_too_wide(old self, source, accepted.row.overflow)
 
   count = apply(edit @columns, source, accepted.changes)
   if count > 0 { @added.get_or_insert(source, 0) += count }
-  prove every name: Text {
-    identical(@seen_since(source, name), (old self).seen_since(source, name))
+  prove every goal: Goal, name: Text {
+    identical(@seen_since(goal, source, name), (old self).seen_since(goal, source, name))
   }
 
   @note_sightings(source, accepted.row.overflow)
-  @note_too_wide(source, accepted.row.overflow)
 }
 
 fn Schema.note_sightings(edit self, source: Str, overflow: Record) {
@@ -312,64 +303,103 @@ fn Schema.note_sightings(edit self, source: Str, overflow: Record) {
   claim @stays_bounded(old self, source, overflow)
 
   for name, value in overflow {
-    invariant every other: Text, field: Text, each: ColumnType {
-      is_counted = other == source
-        and not _rest.has(field)
-        and sends(overflow, field, each)
-        and @could_add(field)
-      @column_sightings(other, field, each)
-        == (old self).column_sightings(other, field, each) + if is_counted { 1 } else { 0 }
+    invariant every goal: Goal, other: Text, field: Text, each: ColumnType {
+      is_counted =
+        other == source and not _rest.has(field) and @is_sighting(goal, overflow, field, each)
+      @count(goal, other, field, each)
+        == (old self).count(goal, other, field, each) + if is_counted { 1 } else { 0 }
     }
 
-    invariant every other: Text, field: Text {
-      is_noted = other == source and not _rest.has(field) and @sighted_in(overflow).has(field)
-      @is_recent(other, field) == (is_noted or (old self).is_recent(other, field))
+    invariant every goal: Goal, field: Text {
+      is_noted = not _rest.has(field) and @sighted_in(goal, overflow).has(field)
+      @is_recent(goal, source, field) == (is_noted or (old self).is_recent(goal, source, field))
     }
 
-    invariant every other: Text {
-      other == source or identical(@seen.get(other), (old @seen).get(other))
+    invariant every goal: Goal, other: Text {
+      other == source or identical(@memory_of(goal, other), (old self).memory_of(goal, other))
     }
 
-    invariant @recent_size(source) <= (old self).recent_size(source) + overflow.size - _rest.size()
-    invariant @older_size(source) == (old self).older_size(source)
-
-    if has_type(value) and not @columns.has(name) and name.size <= @policy.max_name {
-      @seen.get_or_insert(source, Sightings.new()).note(name, value)
+    invariant every goal: Goal {
+      @recent_size(goal, source)
+          <= (old self).recent_size(goal, source) + overflow.size - _rest.size()
+        and @older_size(goal, source) == (old self).older_size(goal, source)
     }
+
+    @note_field(source, name, value)
   }
 
   spec noted = self
-  if edit @seen.get(source) is some(sightings) { sightings.forget_stale(@policy.memory) }
-  prove every name: Text { @ages(old self, source, name, @sighted_in(overflow)) } by {
-    subset_is_no_larger(
-      noted.seen_since(source, name),
-      (old self).seen_since(source, name).union(@sighted_in(overflow)),
+  prove every goal: Goal, name: Text, each: ColumnType {
+    if @is_sighting(goal, overflow, name, each) { @is_recent(goal, source, name) }
+  }
+
+  @forget_stale(source)
+  prove every goal: Goal, name: Text {
+    @ages(old self, goal, source, name, @sighted_in(goal, overflow))
+  } by {
+    noting_then_forgetting_ages(
+      old self,
+      noted,
+      self,
+      goal,
+      source,
+      name,
+      @sighted_in(goal, overflow),
     )
   }
 }
 
-fn Schema.note_too_wide(edit self, source: Str, overflow: Record) {
-  claim @has_counted_too_wide(old self, source, overflow)
-
-  for name, value in overflow {
-    invariant every other: Text, field: Text, each: ColumnType {
-      is_counted =
-        other == source and not _rest.has(field) and needs(overflow, @columns, field, each)
-      @widening_sightings(other, field, each)
-        == (old self).widening_sightings(other, field, each) + if is_counted { 1 } else { 0 }
-    }
-
-    invariant every field: Text, each: ColumnType {
-      if not _rest.has(field) and needs(overflow, @columns, field, each) {
-        @seen_too_wide.get(source) is some(sightings) and sightings.is_recent(field)
-      }
-    }
-
-    if @wider_type(name, value) is some(wider) {
-      @seen_too_wide.get_or_insert(source, Sightings.new()).note_for(name, wider)
-    }
+fn Schema.note_field(edit self, source: Str, name: Str, value: Value) {
+  claim every goal: Goal, other: Text, field: Text, each: ColumnType {
+    is_counted = other == source and field == name and @counts_for(goal, name, value, each)
+    @count(goal, other, field, each)
+      == (old self).count(goal, other, field, each) + if is_counted { 1 } else { 0 }
   }
 
+  claim every goal: Goal, field: Text {
+    is_noted = field == name and any each: ColumnType { @counts_for(goal, name, value, each) }
+    @is_recent(goal, source, field) == (is_noted or (old self).is_recent(goal, source, field))
+  }
+
+  claim every goal: Goal, other: Text {
+    other == source or identical(@memory_of(goal, other), (old self).memory_of(goal, other))
+  }
+
+  claim every goal: Goal {
+    @recent_size(goal, source) <= (old self).recent_size(goal, source) + 1
+      and @older_size(goal, source) == (old self).older_size(goal, source)
+  }
+
+  if @wider_type(name, value) is some(wider) {
+    @seen_too_wide.get_or_insert(source, Sightings.new()).note_for(name, wider)
+  } else if has_type(value) and not @columns.has(name) and name.size <= @policy.max_name {
+    @seen.get_or_insert(source, Sightings.new()).note(name, value)
+  }
+}
+
+fn Schema.forget_stale(edit self, source: Str) {
+  claim every goal: Goal, name: Text, each: ColumnType {
+    @count(goal, source, name, each) == (old self).count(goal, source, name, each)
+      or (@count(goal, source, name, each) == 0
+        and not (old self).is_recent(goal, source, name)
+        and (old self).seen_since(goal, source, name).size() >= @policy.memory)
+  }
+
+  claim every goal: Goal, name: Text {
+    (old self).seen_since(goal, source, name).has_all(@seen_since(goal, source, name))
+  }
+
+  claim every goal: Goal, other: Text {
+    other == source or identical(@memory_of(goal, other), (old self).memory_of(goal, other))
+  }
+
+  claim every goal: Goal {
+    @recent_size(goal, source) < @policy.memory
+      and @older_size(goal, source)
+        <= max((old self).older_size(goal, source), (old self).recent_size(goal, source))
+  }
+
+  if edit @seen.get(source) is some(sightings) { sightings.forget_stale(@policy.memory) }
   if edit @seen_too_wide.get(source) is some(sightings) { sightings.forget_stale(@policy.memory) }
 }
 

@@ -57,50 +57,58 @@ spec fn would_widen(value: Value, column: Column, wider: ColumnType) -> Bool {
     }
 }
 
-// The sightings from before the field had a column.
-pub spec fn Schema.column_sightings(self, source: Str, name: Str, column_type: ColumnType) -> Int {
-  @seen.get(source)?.count(name, column_type) else 0
-}
-
-// The sightings since then.
-pub spec fn Schema.widening_sightings(self, source: Str, name: Str, wider: ColumnType) -> Int {
-  @seen_too_wide.get(source)?.count(name, wider) else 0
-}
-
 // The field has no column, and its name is short enough for one.
 pub spec fn Schema.could_add(self, name: Str) -> Bool {
   not @columns.has(name) and name.size <= @policy.max_name
 }
 
-// Each field of the record that could be added was counted once, for this source alone. Any other
-// count is as it was, unless it's this source's and has been forgotten.
-pub spec fn Schema.has_counted(self, before: Schema, source: Str, record: Record) -> Bool {
-  opaque
+// What a sighting counts toward. A source has a memory for each, and both follow the same rules.
+pub spec type Goal = column | widening
 
-  every other: Text, name: Text, each: ColumnType {
-    earlier = before.column_sightings(other, name, each)
-    count = @column_sightings(other, name, each)
-    if other == source and sends(record, name, each) and @could_add(name) {
-      count == earlier + 1
-    } else {
-      count == earlier or (other == source and count == 0)
-    }
+spec fn Schema.memory_of(self, goal: Goal, source: Str) -> Sightings? {
+  match goal {
+    :column => @seen.get(source)
+    :widening => @seen_too_wide.get(source)
   }
 }
 
-// Likewise for each field that's too wide for its column, and just the type that it needs.
-pub spec fn Schema.has_counted_too_wide(
+pub spec fn Schema.count(self, goal: Goal, source: Str, name: Str, column_type: ColumnType) -> Int {
+  @memory_of(goal, source)?.count(name, column_type) else 0
+}
+
+// Whether a record's field is a sighting for this type.
+pub spec fn Schema.is_sighting(
   self,
-  before: Schema,
-  source: Str,
-  overflow: Record,
+  goal: Goal,
+  record: Record,
+  name: Str,
+  column_type: ColumnType,
 ) -> Bool {
+  record.get(name) is some(value) and @counts_for(goal, name, value, column_type)
+}
+
+spec fn Schema.counts_for(
+  self,
+  goal: Goal,
+  name: Str,
+  value: Value,
+  column_type: ColumnType,
+) -> Bool {
+  match goal {
+    :column => @could_add(name) and column_type.holds(value)
+    :widening => @columns.get(name) is some(column) and would_widen(value, column, column_type)
+  }
+}
+
+// Each of the record's sightings was counted once, for this source alone. Any other count is as it
+// was, unless it's this source's and has been forgotten.
+pub spec fn Schema.has_counted(self, before: Schema, source: Str, record: Record) -> Bool {
   opaque
 
-  every other: Text, name: Text, each: ColumnType {
-    earlier = before.widening_sightings(other, name, each)
-    count = @widening_sightings(other, name, each)
-    if other == source and needs(overflow, @columns, name, each) {
+  every goal: Goal, other: Text, name: Text, each: ColumnType {
+    earlier = before.count(goal, other, name, each)
+    count = @count(goal, other, name, each)
+    if other == source and @is_sighting(goal, record, name, each) {
       count == earlier + 1
     } else {
       count == earlier or (other == source and count == 0)
@@ -113,9 +121,12 @@ pub spec fn Schema.has_counted_too_wide(
 pub spec fn Schema.forgot_only_stale(self, before: Schema, source: Str, overflow: Record) -> Bool {
   opaque
 
-  (every name: Text { @ages(before, source, name, @sighted_in(overflow)) }) and every other: Text {
-    other == source or identical(@seen.get(other), before.seen.get(other))
-  }
+  (every goal: Goal, name: Text {
+    @ages(before, goal, source, name, @sighted_in(goal, overflow))
+  })
+    and every goal: Goal, other: Text {
+      other == source or identical(@memory_of(goal, other), before.memory_of(goal, other))
+    }
 }
 
 // Only sightings of other fields push this one toward being forgotten, and one of its own starts it
@@ -123,6 +134,7 @@ pub spec fn Schema.forgot_only_stale(self, before: Schema, source: Str, overflow
 pub spec fn Schema.ages(
   self,
   before: Schema,
+  goal: Goal,
   source: Str,
   name: Str,
   sighted: SpecSet<Text>,
@@ -130,53 +142,53 @@ pub spec fn Schema.ages(
   since = if sighted.has(name) {
     SpecSet<Text>()
   } else {
-    before.seen_since(source, name).union(sighted)
+    before.seen_since(goal, source, name).union(sighted)
   }
 
-  since.has_all(@seen_since(source, name)) and every each: ColumnType {
-    @column_sightings(source, name, each) >= before.column_sightings(source, name, each)
+  since.has_all(@seen_since(goal, source, name)) and every each: ColumnType {
+    @count(goal, source, name, each) >= before.count(goal, source, name, each)
       or since.size() >= @policy.memory
   }
 }
 
-// The fields that could be added, and have a value that some type holds.
-pub spec fn Schema.sighted_in(self, record: Record) -> SpecSet<Text> {
+// The fields that are a sighting for some type.
+pub spec fn Schema.sighted_in(self, goal: Goal, record: Record) -> SpecSet<Text> {
   opaque
 
   claim every name: Text {
-    result.has(name) == (@could_add(name) and any each: ColumnType { sends(record, name, each) })
+    result.has(name) == any each: ColumnType { @is_sighting(goal, record, name, each) }
   }
 
   SpecSet.of(record.keys())
-    .filter(name => @could_add(name) and any each: ColumnType { sends(record, name, each) })
+    .filter(name => any each: ColumnType { @is_sighting(goal, record, name, each) })
 }
 
 // The fields that are pushing this one out of its source's memory.
-pub spec fn Schema.seen_since(self, source: Str, name: Str) -> SpecSet<Text> {
+pub spec fn Schema.seen_since(self, goal: Goal, source: Str, name: Str) -> SpecSet<Text> {
   opaque
 
   claim every other: Text {
-    result.has(other) == (@is_recent(source, other) and not @is_recent(source, name))
+    result.has(other) == (@is_recent(goal, source, other) and not @is_recent(goal, source, name))
   }
 
-  claim if @seen.get(source) is some(sightings) and not sightings.is_recent(name) {
+  claim if @memory_of(goal, source) is some(sightings) and not sightings.is_recent(name) {
     result.size() == sightings.recent_names().size()
   }
 
-  if @seen.get(source) is some(sightings) and not sightings.is_recent(name) {
+  if @memory_of(goal, source) is some(sightings) and not sightings.is_recent(name) {
     sightings.recent_names()
   } else {
     SpecSet<Text>()
   }
 }
 
-spec fn Schema.is_recent(self, source: Str, name: Str) -> Bool {
-  @seen.get(source) is some(sightings) and sightings.is_recent(name)
+spec fn Schema.is_recent(self, goal: Goal, source: Str, name: Str) -> Bool {
+  @memory_of(goal, source) is some(sightings) and sightings.is_recent(name)
 }
 
 // How many names are held for a source's sightings. A name can be held twice.
-pub spec fn Schema.names_held(self, source: Str) -> Int {
-  @recent_size(source) + @older_size(source)
+pub spec fn Schema.names_held(self, goal: Goal, source: Str) -> Int {
+  @recent_size(goal, source) + @older_size(goal, source)
 }
 
 // Noting this overflow left the source fewer than `memory` recent names. Its older ones only grew
@@ -184,17 +196,19 @@ pub spec fn Schema.names_held(self, source: Str) -> Int {
 pub spec fn Schema.stays_bounded(self, before: Schema, source: Str, overflow: Record) -> Bool {
   opaque
 
-  @recent_size(source) < @policy.memory
-    and @older_size(source)
-      <= max(before.older_size(source), before.recent_size(source) + overflow.size)
+  every goal: Goal {
+    @recent_size(goal, source) < @policy.memory
+      and @older_size(goal, source)
+        <= max(before.older_size(goal, source), before.recent_size(goal, source) + overflow.size)
+  }
 }
 
-pub spec fn Schema.recent_size(self, source: Str) -> Int {
-  if @seen.get(source) is some(sightings) { sightings.recent_size() } else { 0 }
+pub spec fn Schema.recent_size(self, goal: Goal, source: Str) -> Int {
+  if @memory_of(goal, source) is some(sightings) { sightings.recent_size() } else { 0 }
 }
 
-pub spec fn Schema.older_size(self, source: Str) -> Int {
-  if @seen.get(source) is some(sightings) { sightings.older_size() } else { 0 }
+pub spec fn Schema.older_size(self, goal: Goal, source: Str) -> Int {
+  if @memory_of(goal, source) is some(sightings) { sightings.older_size() } else { 0 }
 }
 
 // No column is added or widened early, no new one has a long name, and no value is diverted without
@@ -284,6 +298,39 @@ pub spec fn Accepted.suits(self, columns: Columns) -> Bool {
       not @changes.has(name)
     }
   }
+}
+
+proof fn noting_then_forgetting_ages(
+  before: Schema,
+  noted: Schema,
+  after: Schema,
+  goal: Goal,
+  source: Str,
+  name: Str,
+  sighted: SpecSet<Text>,
+) {
+  require every field: Text {
+    noted.is_recent(goal, source, field)
+      == (sighted.has(field) or before.is_recent(goal, source, field))
+  }
+
+  require noted.seen_since(goal, source, name).has_all(after.seen_since(goal, source, name))
+  require every each: ColumnType {
+    after.count(goal, source, name, each) >= before.count(goal, source, name, each)
+      or noted.seen_since(goal, source, name).size() >= after.policy.memory
+  }
+
+  claim after.ages(before, goal, source, name, sighted)
+
+  since = noted.seen_since(goal, source, name)
+  at_most = if sighted.has(name) {
+    SpecSet<Text>()
+  } else {
+    before.seen_since(goal, source, name).union(sighted)
+  }
+
+  prove at_most.has_all(since)
+  subset_is_no_larger(since, at_most)
 }
 
 pub proof fn subset_is_no_larger(few: SpecSet<Text>, many: SpecSet<Text>) {
