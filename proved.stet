@@ -6,7 +6,7 @@ import ./src/column { Columns, additions, count_added_by }
 import ./src/policy { Policy }
 import ./src/record { Record }
 import ./src/row { Row }
-import ./src/schema { Accepted, Goal, Rejected, Schema, sends, subset_is_no_larger }
+import ./src/schema { Accepted, Goal, Rejected, Schema, needs, sends, subset_is_no_larger }
 
 pub data Arrival { source: Text, record: Record, save_fails: Bool }
 
@@ -183,6 +183,123 @@ pub fn no_column_is_added_late(
   proof_only(not was_late)
 }
 
+// A column only widens once one source has really sent enough values that needed the wider type,
+// since the field has had its column. This too counts the accepted records.
+pub fn no_column_widens_early(
+  policy: Policy,
+  columns: Columns,
+  source: Str,
+  name: Str,
+  wider: ColumnType,
+  stream: [Arrival],
+) -> ProofOnly<Bool> {
+  claim if succeeds { result }
+
+  var schema = Schema.new(policy, columns)
+  spec var sent = 0
+  spec var was_early = false
+  for arrival in stream {
+    invariant identical(schema.policy, policy)
+    invariant schema.count(:widening, source, name, wider) <= sent
+    invariant not was_early
+
+    spec before = schema
+    if receive(edit schema, arrival) is some(accepted) and arrival.source == source {
+      spec is_sent = needs(arrival.record, before.columns, name, wider)
+      prove if needs(arrival.record, schema.columns, name, wider) { is_sent }
+      prove if accepted.changes.get(name) == :widen(wider) { is_sent }
+
+      spec sent += if is_sent { 1 } else { 0 }
+      spec was_early =
+        was_early or (accepted.changes.get(name) == :widen(wider) and sent < policy.sightings)
+    }
+  }
+
+  proof_only(not was_early)
+}
+
+// The record that makes it that many widens the column, whatever quota its source has. The count
+// only lapses if the source sends `memory` other too-wide fields between two such values.
+pub fn no_column_widens_late(
+  edit schema: Schema,
+  source: Str,
+  name: Str,
+  wider: ColumnType,
+  stream: [Arrival],
+) -> ProofOnly<Bool> {
+  claim result
+
+  spec policy = schema.policy
+  spec var sent = 0
+  spec var since = SpecSet<Text>()  // The too-wide fields that were sent since this one last was.
+  spec var was_late = false
+  for arrival in stream {
+    invariant identical(schema.policy, policy)
+    invariant schema.count(:widening, source, name, wider) >= sent
+    invariant sent == 0 or since.has_all(schema.seen_since(:widening, source, name))
+    invariant not was_late
+
+    spec before = schema
+    if receive(edit schema, arrival) is some(accepted) and arrival.source == source {
+      spec too_wide = too_wide_fields(accepted)
+
+      // The schema noted just those fields, so any that pushed this one out were really sent.
+      spec sighted = schema.sighted_in(:widening, accepted.row.overflow)
+      prove every other: Text {
+        if sighted.has(other) { too_wide.has(other) }
+      }
+
+      prove every other: Text {
+        if too_wide.has(other) { sighted.has(other) }
+      }
+
+      prove schema.ages(before, :widening, source, name, sighted)
+      proof subset_is_no_larger(
+        before.seen_since(:widening, source, name).union(sighted),
+        since.union(too_wide),
+      )
+
+      spec is_sent = needs(arrival.record, before.columns, name, wider)
+      spec has_widened = accepted.changes.get(name) == :widen(wider)
+      proof needed_widening_is_made_or_awaited(before, source, arrival.record, name, wider)
+      prove if is_sent and not has_widened {
+        schema.is_sighting(:widening, arrival.record, name, wider)
+      }
+
+      spec was_late = was_late or (is_sent and sent + 1 >= policy.sightings and not has_widened)
+      spec since = if too_wide.has(name) { SpecSet<Text>() } else { since.union(too_wide) }
+      spec sent = if has_widened or since.size() >= policy.memory {
+        0
+      } else if is_sent {
+        sent + 1
+      } else {
+        sent
+      }
+    }
+  }
+
+  proof_only(not was_late)
+}
+
+proof fn needed_widening_is_made_or_awaited(
+  schema: Schema,
+  source: Str,
+  record: Record,
+  name: Str,
+  wider: ColumnType,
+) {
+  claim if needs(record, schema.columns, name, wider)
+      and schema.examine(source, record) returns accepted {
+    if schema.count(:widening, source, name, wider) + 1 >= schema.policy.sightings {
+      accepted.changes.get(name) == :widen(wider)
+    } else {
+      not accepted.changes.has(name)
+        and accepted.row.overflow.has(name)
+        and accepted.reasons.get(name) == :too_wide
+    }
+  }
+}
+
 // However many names a source floods it with, a schema holds fewer than twice `memory` of them,
 // beyond one record's overflow. That goes for fields that need a column, and again for those that
 // need a wider one.
@@ -212,6 +329,10 @@ pub fn a_flood_is_forgotten(
 spec fn unfamiliar_fields(accepted: Accepted) -> SpecSet<Text> {
   SpecSet.of(accepted.row.overflow.keys())
     .filter(name => accepted.reasons.get(name) is some(:unfamiliar | :over_quota))
+}
+
+spec fn too_wide_fields(accepted: Accepted) -> SpecSet<Text> {
+  SpecSet.of(accepted.row.overflow.keys()).filter(name => accepted.reasons.get(name) == :too_wide)
 }
 
 fn receive(edit schema: Schema, arrival: Arrival) -> Accepted? {
