@@ -68,6 +68,8 @@ pub fn additions_stay_within_quota(
   spec quota = schema.policy.quotas.get(source) else schema.policy.quota
   spec var added = count_added_by(schema.columns, source)
   for arrival in stream {
+    invariant identical(schema.policy, old schema.policy)
+    invariant added == count_added_by(schema.columns, source)
     invariant added + schema.quota_left(source) == quota
 
     if receive(edit schema, arrival) is some(accepted) and arrival.source == source {

@@ -28,6 +28,12 @@ pub type Schema {
   claim every source: Text {
     count_added_by(@columns, source) == (@added.get(source) else 0)
   }
+  claim every source: Text, name: Text {
+    if @remembers(:column, source, name) { name.size <= @policy.max_name }
+  }
+  claim every source: Text, name: Text {
+    if @remembers(:widening, source, name) { @columns.has(name) }
+  }
   claim every method {
     every row: Row {
       if (old self).is_valid(row) { @is_valid(row) }

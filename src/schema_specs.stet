@@ -182,6 +182,10 @@ pub spec fn Schema.seen_since(self, goal: Goal, source: Str, name: Str) -> SpecS
   }
 }
 
+spec fn Schema.remembers(self, goal: Goal, source: Str, name: Str) -> Bool {
+  @memory_of(goal, source) is some(sightings) and sightings.has(name)
+}
+
 spec fn Schema.is_recent(self, goal: Goal, source: Str, name: Str) -> Bool {
   @memory_of(goal, source) is some(sightings) and sightings.is_recent(name)
 }

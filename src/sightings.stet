@@ -33,6 +33,7 @@ internal fn Sightings.note(edit self, name: Str, value: Value) {
     @is_recent(other) == (other == name or (old self).is_recent(other))
   }
 
+  claim every other: Text { @has(other) == (other == name or (old self).has(other)) }
   claim @recent_size() <= (old self).recent_size() + 1 and @older_size() == (old self).older_size()
 
   var tally = @tally(name)
@@ -54,6 +55,7 @@ internal fn Sightings.note_for(edit self, name: Str, column_type: ColumnType) {
     @is_recent(other) == (other == name or (old self).is_recent(other))
   }
 
+  claim every other: Text { @has(other) == (other == name or (old self).has(other)) }
   claim @recent_size() <= (old self).recent_size() + 1 and @older_size() == (old self).older_size()
 
   var tally = @tally(name)
@@ -71,6 +73,10 @@ internal fn Sightings.forget_stale(edit self, memory: Int) {
         and (old self).recent_names().size() >= memory)
   }
 
+  claim every name: Text {
+    if @has(name) { (old self).has(name) }
+  }
+
   claim if memory > 0 { @recent_size() < memory }
   claim @older_size() <= max((old self).older_size(), (old self).recent_size())
 
@@ -80,6 +86,9 @@ internal fn Sightings.forget_stale(edit self, memory: Int) {
 fn Sightings.tally(self, name: Str) -> Tally {
   @recent.get(name) else @older.get(name) else [0; type_count]
 }
+
+// Whether the name is in memory at all.
+internal spec fn Sightings.has(self, name: Str) -> Bool { @recent.has(name) or @older.has(name) }
 
 internal spec fn Sightings.recent_size(self) -> Int { @recent.size }
 
