@@ -185,6 +185,124 @@ pub fn no_column_is_added_late(
   proof_only(not was_late)
 }
 
+// If a lone source keeps sending a record of new fields, and has quota for them all, it's never
+// rejected, whatever `max_overflow` is. Each field has its column after `sightings` records,
+// however small `memory` is.
+pub fn a_steady_record_gets_in(
+  edit schema: Schema,
+  source: Str,
+  record: Record,
+  times: Size,
+) -> ProofOnly<Bool> {
+  proved require record.size <= schema.quota_left(source)
+  proved require every name, value in record {
+    schema.could_add(name) and any each: ColumnType { each.holds(value) }
+  }
+
+  claim succeeds
+  claim if succeeds { result }
+
+  for sent in 0..times {
+    invariant is_on_course(schema, source, record, sent)
+
+    spec before = schema
+    proof no_field_on_course_counts(schema, source, record, sent)
+    accepted = schema.accept(source, record)
+    proof accepting_keeps_the_course(before, schema, source, record, accepted, sent)
+  }
+
+  proof_only(
+    times < schema.policy.sightings or every name, _ in record { schema.columns.has(name) },
+  )
+}
+
+// Each field has a column that holds its value, or else has been counted every time that it was
+// sent, and there's quota left for all of those.
+spec fn is_on_course(schema: Schema, source: Str, record: Record, sent: Int) -> Bool {
+  waiting(schema, record).size() <= schema.quota_left(source) and every name, value in record {
+    if schema.columns.get(name) is some(column) {
+      column.column_type.holds(value)
+    } else {
+      name.size <= schema.policy.max_name
+        and sent < schema.policy.sightings
+        and (any each: ColumnType { each.holds(value) })
+        and every each: ColumnType {
+          if each.holds(value) { schema.count(:column, source, name, each) >= sent }
+        }
+    }
+  }
+}
+
+spec fn waiting(schema: Schema, record: Record) -> SpecSet<Text> {
+  opaque
+
+  claim every name: Text {
+    result.has(name) == (record.has(name) and not schema.columns.has(name))
+  }
+
+  claim result.size() <= record.size
+
+  SpecSet.of(record.keys()).filter(name => not schema.columns.has(name))
+}
+
+proof fn no_field_on_course_counts(schema: Schema, source: Str, record: Record, sent: Int) {
+  require is_on_course(schema, source, record, sent)
+
+  claim if schema.examine(source, record) returns accepted {
+    schema.excess(source, accepted) == 0
+      and additions(accepted.changes) + accepted.reasons.size <= waiting(schema, record).size()
+      and every _, reason in accepted.reasons { reason == :unfamiliar }
+  }
+
+  if schema.examine(source, record) returns accepted {
+    changed = SpecSet.of(accepted.changes.keys())
+    diverted = SpecSet.of(accepted.reasons.keys())
+    prove every name, _ in accepted.changes { record.has(name) and not schema.columns.has(name) }
+    prove every name, reason in accepted.reasons {
+      record.has(name) and not schema.columns.has(name) and not accepted.changes.has(name)
+    }
+
+    prove changed.size() == accepted.changes.size and diverted.size() == accepted.reasons.size
+    prove not changed.has_any(diverted)
+    prove changed.union(diverted).size() == changed.size() + diverted.size()
+    subset_is_no_larger(changed.union(diverted), waiting(schema, record))
+    prove additions(accepted.changes) + accepted.reasons.size <= schema.quota_left(source)
+    prove every _, reason in accepted.reasons { reason == :unfamiliar }
+  }
+}
+
+proof fn accepting_keeps_the_course(
+  before: Schema,
+  after: Schema,
+  source: Str,
+  record: Record,
+  accepted: Accepted,
+  sent: Int,
+) {
+  require is_on_course(before, source, record, sent)
+  require after.follows(before, source, record, accepted)
+    and after.has_counted(before, source, record)
+  require accepted.suits(before.columns)
+  require additions(accepted.changes) + accepted.reasons.size <= waiting(before, record).size()
+  require every _, reason in accepted.reasons { reason == :unfamiliar }
+
+  claim is_on_course(after, source, record, sent + 1)
+
+  diverted = SpecSet.of(accepted.reasons.keys())
+  prove every name, _ in record {
+    if not after.columns.has(name) {
+      accepted.row.overflow.has(name) and accepted.reasons.get(name) == :unfamiliar
+    }
+  }
+
+  prove diverted.size() == accepted.reasons.size
+  prove diverted.has_all(waiting(after, record))
+  subset_is_no_larger(waiting(after, record), diverted)
+  prove every name, value in record {
+    if after.columns.get(name) is some(column) { column.column_type.holds(value) }
+  }
+}
+
 // A column only widens once one source has really sent enough values that needed the wider type,
 // since the field has had its column. This too counts the accepted records.
 pub fn no_column_widens_early(
