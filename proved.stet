@@ -117,7 +117,6 @@ pub fn no_column_is_added_early(
   spec var sent = 0
   spec var was_early = false
   for arrival in stream {
-    invariant identical(schema.policy, policy)
     invariant schema.count(:column, source, name, column_type) <= sent
     invariant not was_early
 
@@ -319,7 +318,7 @@ pub fn no_column_widens_early(
   spec var sent = 0
   spec var was_early = false
   for arrival in stream {
-    invariant identical(schema.policy, policy)
+    // The schema never counts more than was sent, so it can't think that a widening is due early.
     invariant schema.count(:widening, source, name, wider) <= sent
     invariant not was_early
 

@@ -334,7 +334,6 @@ proof fn noting_then_forgetting_ages(
   }
 
   prove at_most.has_all(since)
-  subset_is_no_larger(since, at_most)
 }
 
 pub proof fn subset_is_no_larger(few: SpecSet<Text>, many: SpecSet<Text>) {
