@@ -1,6 +1,6 @@
 # accrete
 
-A Stet package that grows a table's schema safely as unfamiliar records arrive. A field gets a column once its source has sent it often enough, a column widens once a source has needed that as often, and only if nothing is lost, and every other value goes to the row's overflow. Each source has a quota of columns. The package does no I/O: it tells you which changes to make and what to store.
+A Stet package that grows a table's schema safely as unfamiliar records arrive. A field gets a column once its source has sent it often enough. A column widens once a source has needed that as often, and only if nothing is lost. Every other value goes to the row's overflow. Each source has a quota of columns. The package does no I/O: it tells you which changes to make and what to store.
 
 ## Using it
 Add it with `stet add PATH/TO/THIS/FOLDER local/accrete`.
@@ -55,7 +55,7 @@ The column types are `bool`, `int32`, `int64`, `float64`, `text` and `json`, whi
 ### What's up to you
 - **Senders choose the field names.** Quote them in SQL, and map them to names of your own if your database folds case or cuts long names short.
 - **Take `source` from a sender's credentials.** Each new name gets a new quota, and its own memory.
-- **Limit a record's bytes, and the length of its names.** `memory` counts names, not bytes, and a source that goes quiet keeps what it has. By default one source, even with no quota, can make a schema hold about 20,000 names, which is over 600 MB if each has 32 KB.
+- **Limit a record's bytes, and how many sources there are.** A source that goes quiet keeps what it has. By default one source, even with no quota, can make a schema hold about 20,000 names of 256 bytes, and as many again of your int32 columns' names.
 - **Save each column's type and source** in the transaction that changes it. Pass them to `Schema.new` after a restart, or when you can't tell whether a save committed.
 - **Have one Schema for each table.** A copy grows by itself.
 
@@ -70,8 +70,12 @@ The column types are `bool`, `int32`, `int64`, `float64`, `text` and `json`, whi
 - The returned changes are all that happened to the columns, and each returned cell has its column's type.
 - No column is added until its source has really sent the field `sightings` times, in accepted records, with values that the column's type holds.
 - The record that makes it that many leaves the field with a column, unless its name is too long or the source's quota is used up. The count can only start again if the source sends `memory` other unfamiliar fields between two sightings.
+- If a lone source keeps sending one record, of typed values under new names that fit `max_name`, and has quota for them all, it's never rejected. Every field has its column after `sightings` records, however small `memory` is.
+- No column widens until one source has really sent `sightings` values that need the wider type, in accepted records, since the field has had its column.
+- The record that makes it that many widens the column, whatever quota its source has. The count can only start again if the source sends `memory` other `too_wide` fields between two of those values.
+- No new column has a name longer than `max_name`, and a schema remembers no such field name, other than those of its columns.
 - No value goes to the overflow unless the reason given is true.
-- For each source, a schema holds the sightings of fewer than twice `memory` names, plus as many as that source's largest overflow had.
+- For each source, a schema holds the sightings of fewer than twice `memory` names, plus as many as that source's largest overflow had. Its sightings toward widening are only of columns' names, and have the same bound again.
 - A restart from the same columns keeps every row valid and refills no quota. It can only be refused if the new policy lowers a quota.
 
 [proved.stet](proved.stet) has the laws about `save`, restarts and whole streams.
@@ -83,9 +87,10 @@ The column types are `bool`, `int32`, `int64`, `float64`, `text` and `json`, whi
 
 ## What's only tested
 - That the earliest fields in a record get the last of a quota.
+- The numbers that `Rejected` gives.
 - Reading and writing JSON and its numbers, and that a `json` cell loads back at any depth.
 - That a field which got a cell gets one again if its record is resent.
-- Whole streams, against a plain model and a stand-in database. They have failed saves, restarts under new policies, sources with their own quotas, and memory that fills up.
+- Whole streams, against a plain model and a stand-in database. They have failed saves, restarts under new policies, sources with their own quotas, long names, widenings, and memory that fills up.
 
 ## What's checked at run time
 `Number.from_float` takes only finite numbers, a policy's numbers have to be in range, and a counter panics rather than overflow.
