@@ -1,24 +1,30 @@
 # Notes
 
 ## Open questions
-- **Do `too_wide` and unfamiliar fields share one `memory`?** Here, no. Each kind has its own, so a stray value can't cost a new field its sightings, and a flood of new names can't hold up a widening. The price is that a source's sightings of columns come on top of the bound on its other names. Sharing would keep one bound for both, but each kind would push out the other.
+None.
 
 ## Rules that must always hold
 1. A record that was accepted is still valid, and still means the same, however the schema grows.
-2. The stored form and its overflow rebuild the record that I sent.
+2. A row that I store and load again rebuilds the record that I sent, with the same nesting, whatever its names are.
 3. A column only changes to a type that holds every value that it could hold before.
-4. No source adds more fields than its quota.
+4. No source adds more fields than its quota, however it nests them.
 5. A rejected record changes nothing.
 6. A field gets a column after enough sightings, and no sooner.
 7. If I make the changes that I'm given, my table matches the schema and the stored form fits it.
 8. If a lone source keeps sending one record, of typed values under new names that fit `max_name`, and has quota for them all, it's never rejected, and every field gets its column.
 9. No column widens until one source has really sent `sightings` values that need the wider type.
 10. A schema remembers no name longer than `max_name`, other than those of its columns.
+11. A row stays valid and rebuilds the same record, whatever `depth` and `whole` become later.
+
+In all of these notes, a member of an opened object is a field, under its full name. The opened object itself isn't one.
 
 ## Other rules
 - A record is rejected if, and only if, more of its fields count toward `max_overflow` than that allows. `too_wide` fields never count. Nor do `unfamiliar` ones, up to as many as the source would have quota left after the record's own new columns. The rest of the overflow does. A rejected record isn't a sighting.
-- Sightings are each source's own. A list or an object is one value of one field.
-- A rebuilt record has the same names and values, but not always the same order of fields, or the same spelling of a number: 3.0 comes back as 3. Negative zero keeps its sign.
+- Sightings are each source's own. `too_wide` and unfamiliar fields each have their own `memory`.
+- An object is opened if, and only if, it's within `depth` levels, it has a member, its full name isn't in `whole` and has fewer bytes than `max_name`, nothing beside it has a name that begins with its own name and a dot, and each member's value can be read by itself. Any other object, and every list, is one value of one field.
+- A loaded row is rebuilt whatever its `opened` says. The order of those names, and any repeats, make no difference. One with no members is rebuilt as `{}`. One that's also a field makes the row invalid, and is read as that field, so that no value is lost.
+- `row.get` doesn't look inside an object that wasn't opened.
+- A rebuilt record has the same names and values, but not always the same order of fields or members, or the same spelling of a number: 3.0 comes back as 3. Negative zero keeps its sign.
 - A null always goes to the overflow, so that it differs from a field that wasn't sent. So does a number that neither an int64 nor a float64 holds. Neither counts as a sighting, and both count toward `max_overflow`.
 - A float64 holds a decimal if it prints as that decimal. So it holds 0.1, but not 0.10000000000000001. It holds an integer in the int64 range only if it equals it exactly. It doesn't hold -9223372036854776000, since the float that prints so stands for the smallest int64.
 - A new column gets the narrowest type that holds the current value and has enough sightings. The earlier values stay in their rows' overflow.
@@ -29,3 +35,4 @@
 - A quota never refills. `Schema.new` fails if a policy gives a source less than it has already used.
 - Sightings don't survive a restart, which only delays a new column or a widening.
 - `parse_record` refuses JSON that isn't an object, repeats a name or has half a surrogate pair. Below a value's first 99 levels, a repeated name is kept as it was written. `Value.parse` reads a value just as `parse_record` does.
+- `parse_opened` refuses half a surrogate pair too, and anything that isn't a JSON list of strings.
