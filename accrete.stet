@@ -38,3 +38,9 @@ pub fn parse_record(text: [u8]) -> Record fails json.Error { records.parse_recor
 
 // Writes a record, or a row's overflow, as a JSON object that `parse_record` reads back.
 pub fn encode_record(record: Record) -> Text { records.encode_record(record) }
+
+// Reads a row's `opened`. Fails on anything but a JSON list of strings of valid Unicode.
+pub fn parse_opened(text: [u8]) -> List<Text> fails json.Error { records.parse_names(text) }
+
+// Writes a row's `opened` as a JSON list of strings that `parse_opened` reads back.
+pub fn encode_opened(opened: [Text]) -> Text { records.encode_names(opened) }

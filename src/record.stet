@@ -39,6 +39,13 @@ pub fn encode_record(record: Record) -> Text {
   "\{{members.join(",")}\}"
 }
 
+// Reads a JSON list of strings.
+pub fn parse_names(text: [u8]) -> List<Text> fails json.Error {
+  parse_exactly(text, 1).root().items().map(item => item.text())
+}
+
+pub fn encode_names(names: [Text]) -> Text { "[{names.map(name => json.quote(name)).join(",")}]" }
+
 pub fn Value.json(self) -> Text {
   match self {
     :null => "null"
