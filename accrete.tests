@@ -124,6 +124,14 @@ test "a row is invalid if a cell has no column, is too wide, or is also in the o
   expect not with_column("n", :int64).is_valid(row)
 }
 
+test "a row is invalid if one of its opened names is also a field" {
+  live = with_column("a", :int32)
+  cells: Map<Text, Cell> = Map.of_pairs([("a", :int32(3))])
+  expect live.is_valid(Row { cells, opened: ["b"] })
+  expect not live.is_valid(Row { cells, opened: ["b", "a"] })
+  expect not live.is_valid(Row { overflow: parse_record(`{"b":null}`), opened: ["b"] })
+}
+
 // Sends each value as the field n, and returns the change that each one caused.
 fn changes_for(values: [Str]) -> List<Change?> {
   var live = Schema.new(Policy { sightings: 3, quota: 10 })

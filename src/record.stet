@@ -39,6 +39,10 @@ pub fn encode_record(record: Record) -> Text {
   "\{{members.join(",")}\}"
 }
 
+internal fn Value.object(members: Record) -> Value {
+  :nested(Nested { text: encode_record(members) })
+}
+
 // Reads a JSON list of strings.
 pub fn parse_names(text: [u8]) -> List<Text> fails json.Error {
   parse_exactly(text, 1).root().items().map(item => item.text())

@@ -121,7 +121,8 @@ pub fn Schema.quota_left(self, source: Str) -> Size {
   @policy.quota_of(source) - (@added.get(source) else 0)
 }
 
-// Whether each of a row's cells has a column that it fits in, and no field is stored twice.
+// Whether each of a row's cells has a column that it fits in, no field is stored twice, and no
+// opened object is also a field.
 pub fn Schema.is_valid(self, row: Row) -> Bool {
   // The other claims are written in terms of this function, so it mustn't let a bad row through.
   claim if result {
@@ -131,6 +132,12 @@ pub fn Schema.is_valid(self, row: Row) -> Bool {
         and not row.overflow.has(name)
     }
   }
+
+  claim if result {
+    every name in row.opened { not row.cells.has(name) and not row.overflow.has(name) }
+  }
+
+  if row.opened.any(name => row.cells.has(name) or row.overflow.has(name)) { return false }
 
   row.cells.all((name, cell) => {
     column = @columns.get(name) else return false
