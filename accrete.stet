@@ -25,6 +25,7 @@ pub type Columns = column.Columns
 pub type Change = column.Change
 pub type Policy = policy.Policy
 pub type Positive = policy.Positive
+pub type Depth = policy.Depth
 pub type Schema = schema.Schema
 pub type Accepted = schema.Accepted
 pub type Reason = schema.Reason

@@ -1,6 +1,7 @@
 // The limits that a caller puts on a schema's growth.
 
 pub type Positive = Int where it >= 1
+pub type Depth = Int where 0 <= it <= 16
 
 pub data Policy {
   // A field gets a column when one source has sent it this many times, with values that one type
@@ -24,6 +25,17 @@ pub data Policy {
 
   // The most bytes of UTF-8 in the name of a new column. Nothing is remembered of a longer name.
   max_name: Positive = 256,
+
+  // How many levels of objects are opened, so that their members are fields. A record's own fields
+  // are level 1.
+  depth: Depth = 0,
+
+  // The full names of objects that are never opened.
+  whole: Set<Text> = Set(),
 }
 
 pub fn Policy.quota_of(self, source: Str) -> Size { @quotas.get(source) else @quota }
+
+internal fn Policy.may_open(self, full_name: Str) -> Bool {
+  full_name.size < @max_name and not @whole.has(full_name)
+}

@@ -39,6 +39,14 @@ pub fn encode_record(record: Record) -> Text {
   "\{{members.join(",")}\}"
 }
 
+// Returns none unless this is an object, and each member's value can be read by itself. That reads
+// one level deeper than the object was read, and may find a repeated name there.
+internal fn Value.members(self) -> Record? {
+  :nested(nested) = self else return none
+  if not nested.text.starts_with("\{") { return none }
+  parse_record(nested.text) catch _ { return none }
+}
+
 internal fn Value.object(members: Record) -> Value {
   :nested(Nested { text: encode_record(members) })
 }

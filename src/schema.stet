@@ -6,6 +6,7 @@ import ./cell { Cell, ColumnType, has_type }
 import ./column {
   Change, Column, Columns, additions, apply, can_apply, change_to, count_added_by, is_changed_by,
 }
+import ./opening { open_objects }
 import ./policy { Policy }
 import ./record { Record, Value }
 import ./row { Row }
@@ -210,19 +211,28 @@ fn Schema.counted_overflow(self, source: Str, accepted: Accepted) -> Size {
 // Says where each field would go, without changing anything. It ignores `max_overflow`, so it can
 // explain why a record was rejected.
 pub fn Schema.examine(self, source: Str, record: Record) -> Accepted {
-  claim result.row.stores(record) and result.suits(@columns)
+  if @policy.depth == 0 { return @place_all(source, record) }  // This saves copying the record.
+
+  flat = open_objects(@policy, record)
+  var accepted = @place_all(source, flat.fields)
+  accepted.row.opened = flat.opened
+  accepted
+}
+
+fn Schema.place_all(self, source: Str, fields: Record) -> Accepted {
+  claim result.row.stores(fields) and result.suits(@columns)
   claim additions(result.changes) <= @quota_left(source)
   claim @justifies(source, result)
-  claim @is_minimal(source, record, result)
+  claim @is_minimal(source, fields, result)
 
   var accepted = Accepted {}, quota_left = @quota_left(source)
-  for name, value in record {
+  for name, value in fields {
     invariant accepted.suits(@columns)
     invariant @justifies(source, accepted)
-    invariant @is_minimal(source, record, accepted)
+    invariant @is_minimal(source, fields, accepted)
     invariant quota_left + additions(accepted.changes) == @quota_left(source)
     invariant every other: Text {
-      identical(accepted.row.get(other), if _rest.has(other) { none } else { record.get(other) })
+      identical(accepted.row.field(other), if _rest.has(other) { none } else { fields.get(other) })
     }
 
     match @place(source, name, value, has_quota: quota_left > 0) {
