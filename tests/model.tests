@@ -16,13 +16,16 @@ table Sample | text: Str              | held_by: Str {
   flag       | "true"                 | "bool"
   word       | `"7"`                  | "text"
   list       | "[7]"                  | "json"
+  pair       | `{"x":7,"y":null}`     | "json"
+  single     | `{"x":0.1}`            | "json"
   huge       | "18446744073709551615" | ""
   null       | "null"                 | ""
 }
 
 type Source = web | app
-type Name = a | b | c | d | e | f | gg | hhh
+type Name = a | b | c | d | e | f | gg | hhh | a_dot_x
 type Few = Int where 0 <= it <= 3
+type Levels = Int where 0 <= it <= 1  // src/opening.tests has deeper objects.
 type Several = Int where 1 <= it <= 4
 data Arrival { source: Source, fields: Map<Name, Sample>, save_fails: Bool }
 data Outcome { changes: Map<Text, Change> = Map(), reasons: Map<Text, Reason> = Map() }
@@ -37,6 +40,8 @@ data Limits {
   max_overflow: Few?,
   memory: Several?,
   max_name: Several?,
+  depth: Levels,
+  whole: List<Name>,
 }
 
 type Step = arrive(Arrival) | restart(Limits)
@@ -46,13 +51,56 @@ fn Limits.policy(self) -> Policy {
   for source, quota in @quotas { policy.quotas[source.name] = quota }
   if @memory is some(memory) { policy.memory = memory }
   if @max_name is some(max_name) { policy.max_name = max_name }
+  policy.depth = @depth
+  policy.whole = Set.of(@whole.map(name => name.text()))
   policy
 }
 
 fn Sample.types(self) -> List<ColumnType> { @held_by.words().filter_map(ColumnType.from_name) }
 
+fn Sample.members(self) -> List<(Text, Sample)> {
+  match self {
+    :pair => [("x", :small), ("y", :null)]
+    :single => [("x", :fraction)]
+    else => []
+  }
+}
+
+fn Name.text(self) -> Text { @name.replace("_dot_", ".") }
+
+const full_names = Name.all.flat_map(name => ["", ".x", ".y"].map(end => name.text() + end))
+
+fn Arrival.opened_under(self, limits: Limits) -> List<Text> {
+  opened = @fields.keys().filter(name => {
+    limits.depth > 0
+      and not @fields[name].members().is_empty()
+      and not limits.whole.has(name)
+      and name.text().size < (limits.max_name else 256)
+      and not (name == :a and @fields.has(:a_dot_x))
+  })
+
+  opened.map(name => name.text())
+}
+
+fn Arrival.fields_under(self, limits: Limits) -> Map<Text, Sample> {
+  @fields_with(@opened_under(limits))
+}
+
+fn Arrival.fields_with(self, opened: [Text]) -> Map<Text, Sample> {
+  var fields = Map<Text, Sample>()
+  for name, sample in @fields {
+    if opened.has(name.text()) {
+      for (own_name, member) in sample.members() { fields["{name.text()}.{own_name}"] = member }
+    } else {
+      fields[name.text()] = sample
+    }
+  }
+
+  fields
+}
+
 fn Arrival.json(self) -> Text {
-  "\{{@fields.map((name, sample) => "\"{name.name}\":{sample.text}").join(",")}\}"
+  "\{{@fields.map((name, sample) => "\"{name.text()}\":{sample.text}").join(",")}\}"
 }
 
 // A value that was diverted for want of a column, or of a wider one. `at` is its record's place in
@@ -60,7 +108,7 @@ fn Arrival.json(self) -> Text {
 data Sighting {
   at: Int,
   source: Source,
-  name: Name,
+  name: Text,
   counts_for: List<ColumnType>,
   had_column: Bool,
   is_forgotten: Bool = false,
@@ -71,41 +119,41 @@ type Model {
   limits: Limits,
   history: List<Arrival> = [],
   seen: List<Sighting> = [],  // Since the last restart.
-  columns: Map<Name, ColumnType>,
+  columns: Map<Text, ColumnType>,
   adders: List<Source> = [],
 }
 
 fn Model.accept(edit self, arrival: Arrival) -> Outcome {
   @history.push(arrival)
   var outcome = Outcome {}
-  for name, sample in arrival.fields {
+  for name, sample in arrival.fields_under(@limits) {
     types = sample.types()
     if types.is_empty() {
-      outcome.reasons[name.name] = :untyped
+      outcome.reasons[name] = :untyped
     } else if @columns.get(name) is some(current) {
       if current == :int32 and sample is :large | :id | :fraction {
         if @sightings(arrival.source, name, types[0]) + 1 >= @limits.sightings {
           @columns[name] = types[0]
-          outcome.changes[name.name] = :widen(types[0])
+          outcome.changes[name] = :widen(types[0])
         } else {
-          outcome.reasons[name.name] = :too_wide
+          outcome.reasons[name] = :too_wide
           @note(arrival.source, name, [types[0]])
         }
       } else if not types.has(current) {
-        outcome.reasons[name.name] = :conflict
+        outcome.reasons[name] = :conflict
       }
-    } else if @limits.max_name is some(max_name) and name.name.size > max_name {
-      outcome.reasons[name.name] = :long_name
+    } else if @limits.max_name is some(max_name) and name.size > max_name {
+      outcome.reasons[name] = :long_name
     } else {
       due = types.filter(each => @sightings(arrival.source, name, each) + 1 >= @limits.sightings)
       if due.is_empty() {
-        outcome.reasons[name.name] = :unfamiliar
+        outcome.reasons[name] = :unfamiliar
       } else if @quota_left(arrival.source) == 0 {
-        outcome.reasons[name.name] = :over_quota
+        outcome.reasons[name] = :over_quota
       } else {
         @columns[name] = due[0]
         @adders.push(arrival.source)
-        outcome.changes[name.name] = :add(due[0])
+        outcome.changes[name] = :add(due[0])
       }
 
       if not @columns.has(name) { @note(arrival.source, name, types) }
@@ -115,7 +163,7 @@ fn Model.accept(edit self, arrival: Arrival) -> Outcome {
   outcome
 }
 
-fn Model.note(edit self, source: Source, name: Name, counts_for: [ColumnType]) {
+fn Model.note(edit self, source: Source, name: Str, counts_for: [ColumnType]) {
   @seen.push(Sighting {
     at: @history.size,
     source,
@@ -140,24 +188,26 @@ fn Model.counted_overflow(self, source: Source, outcome: Outcome) -> Size {
   counted
 }
 
-// A source's sightings of the kind that this field needs now.
-fn Model.seen_alike(self, source: Source, name: Name) -> List<Sighting> {
-  @seen.filter(each => each.source == source and each.had_column == @columns.has(name))
+// Whether a sighting is this source's, and of the kind that this field needs now.
+fn Model.is_alike(self, sighting: Sighting, source: Source, name: Str) -> Bool {
+  sighting.source == source and sighting.had_column == @columns.has(name)
 }
 
-fn Model.remembered(self, source: Source, name: Name) -> List<Sighting> {
-  @seen_alike(source, name).filter(each => each.name == name and not each.is_forgotten)
+fn Model.remembered(self, source: Source, name: Str) -> List<Sighting> {
+  @seen.filter(
+    each => each.name == name and @is_alike(each, source, name) and not each.is_forgotten
+  )
 }
 
-fn Model.sightings(self, source: Source, name: Name, column_type: ColumnType) -> Int {
+fn Model.sightings(self, source: Source, name: Str, column_type: ColumnType) -> Int {
   @remembered(source, name).count(each => each.counts_for.has(column_type))
 }
 
 // A policy says when a field may be forgotten, and not when it must be. So the model forgets what
 // the schema has, after checking that it was allowed to.
-fn Model.forget(edit self, source: Source, name: Name) {
+fn Model.forget(edit self, source: Source, name: Str) {
   latest = @remembered(source, name).last()?.at else return
-  since = @seen_alike(source, name).filter(each => each.at > latest)
+  since = @seen.filter(each => each.at > latest and @is_alike(each, source, name))
   expect Set.of(since.map(each => each.name)).size >= @limits.policy().memory
 
   for edit each in @seen {
@@ -166,9 +216,9 @@ fn Model.forget(edit self, source: Source, name: Name) {
 }
 
 // Like a strict database, it takes only cells of their column's exact type, casts the ones that it
-// has when a column widens, and keeps the overflow as JSON text.
+// has when a column widens, and keeps the overflow and the opened names as JSON text.
 type Database { columns: Columns, rows: List<SavedRow> = [] }
-data SavedRow { cells: Map<Text, Cell>, overflow: Text }
+data SavedRow { cells: Map<Text, Cell>, overflow: Text, opened: Text }
 
 fn Database.save(edit self, source: Str, accepted: Accepted) {
   for name, change in accepted.changes {
@@ -193,6 +243,7 @@ fn Database.save(edit self, source: Str, accepted: Accepted) {
   @rows.push(SavedRow {
     cells: accepted.row.cells,
     overflow: accrete.encode_record(accepted.row.overflow),
+    opened: accrete.encode_opened(accepted.row.opened),
   })
 }
 
@@ -209,6 +260,9 @@ type Event =
   | forgetting_too_wide
   | restart
   | refused_restart
+  | member_added
+  | member_over_quota
+  | depth_lowered
 
 type Run {
   schema: Schema,
@@ -225,6 +279,7 @@ fn Run.arrive(edit self, arrival: Arrival) {
   outcome = next.accept(arrival)
   examined = @schema.examine(source, record)
   expect Outcome { changes: examined.changes, reasons: examined.reasons } == outcome
+  expect examined.row.opened == arrival.opened_under(@model.limits)
 
   overflow = next.counted_overflow(arrival.source, outcome)
   if @model.limits.max_overflow is some(max_overflow) and overflow > max_overflow {
@@ -254,6 +309,14 @@ fn Run.arrive(edit self, arrival: Arrival) {
     if outcome.reasons.values().has(:over_quota) and @model.limits.quotas.has(arrival.source) {
       @reached.add(:own_quota_used_up)
     }
+
+    if outcome.changes.any((name, change) => change is :add(_) and not record.has(name)) {
+      @reached.add(:member_added)
+    }
+
+    if outcome.reasons.any((name, reason) => reason == :over_quota and not record.has(name)) {
+      @reached.add(:member_over_quota)
+    }
   }
 }
 
@@ -272,6 +335,9 @@ fn Run.restart(edit self, limits: Limits) {
     @schema = Schema.new(limits.policy(), @database.columns)
     @model = next
     @reached.add(:restart)
+    if limits.depth == 0 and @rows.any(row => not row.opened.is_empty()) {
+      @reached.add(:depth_lowered)
+    }
   }
 }
 
@@ -279,10 +345,12 @@ fn Run.compare(edit self) {
   expect @database.rows.size == @model.history.size and @database.columns == @schema.columns
   for source in Source.all {
     expect @schema.quota_left(source.name) == @model.quota_left(source)
-    for name in Name.all {
-      counts = ColumnType.all.map(each => @schema.sightings(source.name, name.name, each))
+    for name in full_names {
+      counts = ColumnType.all.map(each => @schema.sightings(source.name, name, each))
       if counts.all(count => count == 0) { @model.forget(source, name) }
-      for at, each in ColumnType.all { expect counts[at] == @model.sightings(source, name, each) }
+      remembered = @model.remembered(source, name)
+      expect counts
+        == ColumnType.all.map(each => remembered.count(seen => seen.counts_for.has(each)))
     }
   }
 
@@ -295,10 +363,10 @@ fn Run.compare(edit self) {
 
 // The table begins with an int32 column for each name that's declared.
 fn check_stream(limits: Limits, declared: [Name], stream: [Step]) -> Set<Event> {
-  columns = Map.of(declared, name => (Text(name.name), Column { column_type: :int32 }))
+  columns = Map.of(declared, name => (name.text(), Column { column_type: :int32 }))
   var run = Run {
     schema: Schema.new(limits.policy(), columns),
-    model: Model { limits, columns: Map.of(declared, name => (name, ColumnType.int32)) },
+    model: Model { limits, columns: Map.of(declared, name => (name.text(), ColumnType.int32)) },
     database: Database { columns },
   }
 
@@ -312,17 +380,29 @@ fn check_stream(limits: Limits, declared: [Name], stream: [Step]) -> Set<Event> 
   }
 
   for at, arrival in run.model.history {
-    // Growth never makes a record overflow more than it did, if it's sent again.
+    // Growth never makes a record overflow more than it did, if it's sent again. But a new
+    // policy may open other objects, and so give it other fields.
+    fields = arrival.fields_under(run.model.limits)
     again = run.schema.examine(arrival.source.name, accrete.parse_record(arrival.json()))
-    expect run.rows[at].cells.all((name, _) => again.row.cells.has(name))
+    expect run.rows[at].cells.all((name, _) => again.row.cells.has(name) == fields.has(name))
 
     saved = run.database.rows[at]
-    loaded = Row { cells: saved.cells, overflow: accrete.parse_record(saved.overflow) }
+    loaded = Row {
+      cells: saved.cells,
+      overflow: accrete.parse_record(saved.overflow),
+      opened: accrete.parse_opened(saved.opened),
+    }
+
     for row in [run.rows[at], loaded] {
       expect run.schema.is_valid(row)
       expect json.normalize(accrete.encode_record(row.rebuild())) == json.normalize(arrival.json())
-      for name in Name.all {
-        expect (row.get(name.name)?.json() else "") == (arrival.fields.get(name)?.text else "")
+      stored = arrival.fields_with(row.opened)
+      for name in full_names.filter(each => not row.opened.has(each)) {
+        expect (row.get(name)?.json() else "") == (stored.get(name)?.text else "")
+      }
+
+      for name, sample in arrival.fields {
+        expect row.get(name.text()) is some(value) and json.normalize(value.json()) == sample.text
       }
     }
   }
@@ -346,7 +426,18 @@ fn random_limits(edit rng: random.Rng) -> Limits {
     max_overflow: if rng.below(3) > 0 { 3 } else { none },
     memory: if rng.below(3) > 0 { 1 + rng.below(4) } else { none },
     max_name: if rng.below(3) > 0 { 1 + rng.below(3) } else { none },
+    depth: min(rng.below(4), 1),
+    whole: Name.all.filter(_ => rng.below(8) == 0),
   }
+}
+
+// One name is often an object, so that its members are seen often enough to earn columns.
+fn random_sample(edit rng: random.Rng, name: Name) -> Sample {
+  if name == :a and rng.below(3) > 0 {
+    return if rng.below(2) == 0 { :pair } else { :single }
+  }
+
+  Sample.all[rng.below(1 + rng.below(Sample.all.size))]
 }
 
 fn random_step(edit rng: random.Rng) -> Step {
@@ -356,7 +447,7 @@ fn random_step(edit rng: random.Rng) -> Step {
     source: Source.all[rng.below(Source.all.size)],
     fields: Map.of(
       Name.all.filter(_ => rng.below(3) == 0),
-      name => (name, Sample.all[rng.below(1 + rng.below(Sample.all.size))]),
+      name => (name, random_sample(edit rng, name)),
     ),
     save_fails: rng.below(10) == 0,
   })
