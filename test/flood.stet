@@ -1,5 +1,6 @@
 // Runs a careless sender at full size through an optimized build, beside an honest one.
-import accrete { Policy, Record, Schema, Value }
+import accrete { Policy, Record, Row, Schema, Value }
+import json
 
 // A record of fields that are named for consecutive ids.
 fn numbered_fields(first: Int, count: Int) -> Record {
@@ -35,9 +36,58 @@ fn grow_a_wide_table() {
   }
 }
 
+// Returns the row, after checking that it can be stored, loaded and rebuilt.
+fn send_nested(policy: Policy, text: Str) -> Row {
+  var schema = Schema.new(policy)
+  row = schema.accept("nester", accrete.parse_record(text)).row
+  loaded = Row {
+    cells: row.cells,
+    overflow: accrete.parse_record(accrete.encode_record(row.overflow)),
+    opened: accrete.parse_opened(accrete.encode_opened(row.opened)),
+  }
+
+  if not schema.is_valid(loaded) { panic("a loaded row isn't valid") }
+  if json.normalize(accrete.encode_record(loaded.rebuild())) != json.normalize(text) {
+    panic("a nested record wasn't rebuilt")
+  }
+
+  loaded
+}
+
+fn object_of(count: Size, member: fn(Int) -> Text) -> Text {
+  "\{{List.filled_by(count, i => member(i)).join(",")}\}"
+}
+
+fn open_large_objects() {
+  policy = Policy { sightings: 1, quota: 50_000, depth: 16 }
+  wide = object_of(100_000, i => "\"m{i}\":{i}")
+  deep = send_nested(policy, `{"k":`.repeat(16) + wide + `}`.repeat(16))
+  if deep.cells.size != 50_000 {
+    panic("the members should have used just their source's quota")
+  }
+
+  // A dot in each name makes every one of them a possible clash for the others.
+  many = send_nested(policy, object_of(100_000, i => "\"o.{i}\":\{\"x\":{i}\}"))
+  if many.opened.size != 100_000 { panic("every small object should have been opened") }
+
+  dots = ".".repeat(1_000_000)
+  dotted = send_nested(Policy { ..policy, max_name: 4_000_000 }, "\{\"{dots}\":\{\"{dots}\":1\}\}")
+  if dotted.opened != [dots] { panic("a name of dots should have been opened") }
+}
+
+// No policy opens objects this deep, but a caller may load anything.
+fn rebuild_an_odd_row() {
+  row = Row { opened: List.filled_by(5000, i => ".".repeat(i)) }
+  if accrete.encode_record(row.rebuild()) != `{"":`.repeat(5000) + `{}` + `}`.repeat(5000) {
+    panic("a very deep row wasn't rebuilt")
+  }
+}
+
 fn main() {
   flood_with_long_names()
   grow_a_wide_table()
+  open_large_objects()
+  rebuild_an_odd_row()
 
   var schema = Schema.new(Policy { sightings: 3, quota: 50 })
 
