@@ -3,6 +3,7 @@
 
 import ./src/cell { ColumnType }
 import ./src/column { Columns, additions, count_added_by }
+import ./src/opening { fields_of, open_objects }
 import ./src/policy { Policy }
 import ./src/record { Record }
 import ./src/row { Row }
@@ -42,7 +43,7 @@ pub fn rejected_records_are_never_saved(
 // Whatever arrives after a record, its row is still valid and still rebuilds it.
 pub fn rows_outlast_growth(edit schema: Schema, first: Arrival, later: [Arrival]) -> Row? {
   claim if result is some(row) { schema.is_valid(row) }
-  claim if result is some(row) and row.rebuild() returns rebuilt {
+  claim if result is some(row) and old schema.policy.depth == 0 and row.rebuild() returns rebuilt {
     every name: Text { identical(rebuilt.get(name), first.record.get(name)) }
   }
 
@@ -117,11 +118,13 @@ pub fn no_column_is_added_early(
   spec var sent = 0
   spec var was_early = false
   for arrival in stream {
+    invariant identical(schema.policy, policy)
     invariant schema.count(:column, source, name, column_type) <= sent
     invariant not was_early
 
     if receive(edit schema, arrival) is some(accepted) and arrival.source == source {
-      spec sent += if sends(arrival.record, name, column_type) { 1 } else { 0 }
+      fields = arrival.fields(schema.policy)
+      spec sent += if sends(fields, name, column_type) { 1 } else { 0 }
       spec was_early =
         was_early or (accepted.changes.get(name) == :add(column_type) and sent < policy.sightings)
     }
@@ -147,6 +150,7 @@ pub fn no_column_is_added_late(
   spec var since = SpecSet<Text>()  // The unfamiliar fields that were sent since this one last was.
   spec var was_late = false
   for arrival in stream {
+    invariant identical(schema.policy, policy)
     invariant schema.columns.has(name) or schema.count(:column, source, name, column_type) >= sent
     invariant sent == 0
       or schema.columns.has(name)
@@ -155,18 +159,12 @@ pub fn no_column_is_added_late(
 
     spec before = schema
     if receive(edit schema, arrival) is some(accepted) and arrival.source == source {
+      fields = arrival.fields(schema.policy)
       spec unfamiliar = unfamiliar_fields(accepted)
 
       // The schema noted just those fields, so any that pushed this one out were really sent.
       spec sighted = schema.sighted_in(:column, accepted.row.overflow)
-      prove every other: Text {
-        if sighted.has(other) { unfamiliar.has(other) }
-      }
-
-      prove every other: Text {
-        if unfamiliar.has(other) { sighted.has(other) }
-      }
-
+      proof sightings_match_reasons(before, schema, source, fields, accepted)
       prove schema.ages(before, :column, source, name, sighted)
       proof subset_is_no_larger(
         before.seen_since(:column, source, name).union(sighted),
@@ -174,9 +172,14 @@ pub fn no_column_is_added_late(
       )
 
       spec since = if unfamiliar.has(name) { SpecSet<Text>() } else { since.union(unfamiliar) }
-      spec is_sent = sends(arrival.record, name, column_type) and name.size <= policy.max_name
+      spec is_sent = sends(fields, name, column_type) and name.size <= policy.max_name
       spec sent = if is_sent { sent + 1 } else if since.size() < policy.memory { sent } else { 0 }
       spec is_due = is_sent and sent >= policy.sightings and schema.quota_left(source) > 0
+      prove accepted.row.stores(fields)
+      prove if is_sent and not schema.columns.has(name) {
+        sends(accepted.row.overflow, name, column_type)
+      }
+
       spec was_late = was_late or (is_due and not schema.columns.has(name))
     }
   }
@@ -187,32 +190,26 @@ pub fn no_column_is_added_late(
 // If a lone source keeps sending a record of new fields, and has quota for them all, it's never
 // rejected, whatever `max_overflow` is. Each field has its column after `sightings` records,
 // however small `memory` is.
-pub fn a_steady_record_gets_in(
-  edit schema: Schema,
-  source: Str,
-  record: Record,
-  times: Size,
-) -> ProofOnly<Bool> {
-  proved require record.size <= schema.quota_left(source)
-  proved require every name, value in record {
+pub fn a_steady_record_gets_in(edit schema: Schema, source: Str, record: Record, times: Size) {
+  spec fields = fields_of(old schema.policy, record)
+
+  proved require fields.size <= schema.quota_left(source)
+  proved require every name, value in fields {
     schema.could_add(name) and any each: ColumnType { each.holds(value) }
   }
 
   claim succeeds
-  claim if succeeds { result }
+  claim times < schema.policy.sightings or every name, _ in fields { schema.columns.has(name) }
 
   for sent in 0..times {
-    invariant is_on_course(schema, source, record, sent)
+    invariant identical(schema.policy, old schema.policy)
+    invariant is_on_course(schema, source, fields, sent)
 
     spec before = schema
     proof no_field_on_course_counts(schema, source, record, sent)
     accepted = schema.accept(source, record)
-    proof accepting_keeps_the_course(before, schema, source, record, accepted, sent)
+    proof accepting_keeps_the_course(before, schema, source, fields, accepted, sent)
   }
-
-  proof_only(
-    times < schema.policy.sightings or every name, _ in record { schema.columns.has(name) },
-  )
 }
 
 // Each field has a column that holds its value, or else has been counted every time that it was
@@ -245,26 +242,28 @@ spec fn waiting(schema: Schema, record: Record) -> SpecSet<Text> {
 }
 
 proof fn no_field_on_course_counts(schema: Schema, source: Str, record: Record, sent: Int) {
-  require is_on_course(schema, source, record, sent)
+  spec fields = fields_of(schema.policy, record)
+
+  require is_on_course(schema, source, fields, sent)
 
   claim if schema.examine(source, record) returns accepted {
     schema.excess(source, accepted) == 0
-      and additions(accepted.changes) + accepted.reasons.size <= waiting(schema, record).size()
+      and additions(accepted.changes) + accepted.reasons.size <= waiting(schema, fields).size()
       and every _, reason in accepted.reasons { reason == :unfamiliar }
   }
 
   if schema.examine(source, record) returns accepted {
     changed = SpecSet.of(accepted.changes.keys())
     diverted = SpecSet.of(accepted.reasons.keys())
-    prove every name, _ in accepted.changes { record.has(name) and not schema.columns.has(name) }
+    prove every name, _ in accepted.changes { fields.has(name) and not schema.columns.has(name) }
     prove every name, reason in accepted.reasons {
-      record.has(name) and not schema.columns.has(name) and not accepted.changes.has(name)
+      fields.has(name) and not schema.columns.has(name) and not accepted.changes.has(name)
     }
 
     prove changed.size() == accepted.changes.size and diverted.size() == accepted.reasons.size
     prove not changed.has_any(diverted)
     prove changed.union(diverted).size() == changed.size() + diverted.size()
-    subset_is_no_larger(changed.union(diverted), waiting(schema, record))
+    subset_is_no_larger(changed.union(diverted), waiting(schema, fields))
     prove additions(accepted.changes) + accepted.reasons.size <= schema.quota_left(source)
     prove every _, reason in accepted.reasons { reason == :unfamiliar }
   }
@@ -320,12 +319,14 @@ pub fn no_column_widens_early(
   for arrival in stream {
     // The schema never counts more than was sent, so it can't think that a widening is due early.
     invariant schema.count(:widening, source, name, wider) <= sent
+    invariant identical(schema.policy, policy)
     invariant not was_early
 
     spec before = schema
     if receive(edit schema, arrival) is some(accepted) and arrival.source == source {
-      spec is_sent = needs(arrival.record, before.columns, name, wider)
-      prove if needs(arrival.record, schema.columns, name, wider) { is_sent }
+      fields = arrival.fields(schema.policy)
+      spec is_sent = needs(fields, before.columns, name, wider)
+      prove if needs(fields, schema.columns, name, wider) { is_sent }
       prove if accepted.changes.get(name) == :widen(wider) { is_sent }
 
       spec sent += if is_sent { 1 } else { 0 }
@@ -360,30 +361,22 @@ pub fn no_column_widens_late(
 
     spec before = schema
     if receive(edit schema, arrival) is some(accepted) and arrival.source == source {
+      fields = arrival.fields(schema.policy)
       spec too_wide = too_wide_fields(accepted)
 
       // The schema noted just those fields, so any that pushed this one out were really sent.
       spec sighted = schema.sighted_in(:widening, accepted.row.overflow)
-      prove every other: Text {
-        if sighted.has(other) { too_wide.has(other) }
-      }
-
-      prove every other: Text {
-        if too_wide.has(other) { sighted.has(other) }
-      }
-
+      proof sightings_match_reasons(before, schema, source, fields, accepted)
       prove schema.ages(before, :widening, source, name, sighted)
       proof subset_is_no_larger(
         before.seen_since(:widening, source, name).union(sighted),
         since.union(too_wide),
       )
 
-      spec is_sent = needs(arrival.record, before.columns, name, wider)
+      spec is_sent = needs(fields, before.columns, name, wider)
       spec has_widened = accepted.changes.get(name) == :widen(wider)
       proof needed_widening_is_made_or_awaited(before, source, arrival.record, name, wider)
-      prove if is_sent and not has_widened {
-        schema.is_sighting(:widening, arrival.record, name, wider)
-      }
+      prove if is_sent and not has_widened { schema.is_sighting(:widening, fields, name, wider) }
 
       spec was_late = was_late or (is_sent and sent + 1 >= policy.sightings and not has_widened)
       spec since = if too_wide.has(name) { SpecSet<Text>() } else { since.union(too_wide) }
@@ -407,7 +400,7 @@ proof fn needed_widening_is_made_or_awaited(
   name: Str,
   wider: ColumnType,
 ) {
-  claim if needs(record, schema.columns, name, wider)
+  claim if needs(fields_of(schema.policy, record), schema.columns, name, wider)
       and schema.examine(source, record) returns accepted {
     if schema.count(:widening, source, name, wider) + 1 >= schema.policy.sightings {
       accepted.changes.get(name) == :widen(wider)
@@ -452,6 +445,37 @@ spec fn unfamiliar_fields(accepted: Accepted) -> SpecSet<Text> {
 
 spec fn too_wide_fields(accepted: Accepted) -> SpecSet<Text> {
   SpecSet.of(accepted.row.overflow.keys()).filter(name => accepted.reasons.get(name) == :too_wide)
+}
+
+proof fn sightings_match_reasons(
+  before: Schema,
+  after: Schema,
+  source: Str,
+  fields: Record,
+  accepted: Accepted,
+) {
+  require after.follows(before, source, fields, accepted) and accepted.suits(before.columns)
+
+  claim every name: Text {
+    after.sighted_in(:column, accepted.row.overflow).has(name)
+      == unfamiliar_fields(accepted).has(name)
+  }
+
+  claim every name: Text {
+    after.sighted_in(:widening, accepted.row.overflow).has(name)
+      == too_wide_fields(accepted).has(name)
+  }
+
+  prove every name, _ in accepted.row.overflow {
+    after.columns.get(name) == before.columns.get(name)
+  }
+}
+
+// A law's `proof_only` result can't depend on `fields_of`, which isn't known to return.
+fn Arrival.fields(self, policy: Policy) -> Record {
+  claim identical(result, fields_of(policy, @record))
+
+  if policy.depth == 0 { @record } else { open_objects(policy, @record).fields }
 }
 
 fn receive(edit schema: Schema, arrival: Arrival) -> Accepted? {

@@ -51,6 +51,10 @@ fn Builder.put(edit self, name: Str, take value: Value) {
 // Finds the dot that follows the innermost open object in a full name. It needn't be the last dot,
 // since a member's own name may have some.
 fn Builder.parent_end(self, name: Str) -> Size? {
+  claim if result is some(dot) {
+    dot < name.size and name[dot] == '.' and @objects.has(name[..dot])
+  }
+
   for at in reverse 0..name.size {
     if name[at] == '.' and @name_sizes.has(at) and @objects.has(name[..at]) { return at }
   }

@@ -1,6 +1,8 @@
 // Opens a record's objects, so that each of their members is a field under its full name.
 
-import ./policy { Policy }
+part opening_specs
+
+import ./policy { Depth, Policy }
 import ./record { Record, Value }
 
 must only panic explicitly
@@ -9,38 +11,113 @@ must only panic explicitly
 pub data Flat { fields: Record = Map(), opened: List<Text> = [] }
 
 pub fn open_objects(policy: Policy, record: Record) -> Flat {
+  claim result.lays_out(Object.of(policy, record))
+  claim every name in result.opened { not result.fields.has(name) }
+
   var flat = Flat {}
   flat.add(policy, "", record, policy.depth)
+  prove every name in flat.opened { not flat.fields.has(name) } by {
+    no_opened_object_is_a_field(flat, Object.of(policy, record), name)
+  }
+
   flat
 }
 
 // Adds the members of a record or an opened object, whose full names begin with `prefix`.
-fn Flat.add(edit self, policy: Policy, prefix: Str, object: Record, levels: Size) {
-  dotted = DottedNames.of(object)
-  for name, value in object {
+fn Flat.add(edit self, policy: Policy, prefix: Str, members: Record, levels: Depth) {
+  spec object = Object { policy, prefix, members, levels }
+
+  proved require every other: Text {
+    if other.starts_with(prefix) { not @has(other) }
+  }
+
+  decreases levels
+
+  claim @lays_out(object)
+  claim every other: Text { other.starts_with(prefix) or @agrees_on(old self, other) }
+
+  dotted = DottedNames.of(members)
+  for name, value in members {
+    invariant every done, _ in members { _rest.has(done) or @has_member(object, done) }
+    invariant every other: Text {
+      @agrees_on(old self, other)
+        or any done, _ in members { not _rest.has(done) and object.covers(done, other) }
+    }
+
+    spec before = self
+    prove every other: Text, full: Text {
+      if members.has(other) and object.covers(other, full) and object.covers(name, full) {
+        other == name
+      }
+    } by {
+      members_never_clash(object, other, name, full)
+    }
+
+    prove every other: Text {
+      if object.covers(name, other) { not @has(other) }
+    }
+
+    prove every other: Text {
+      if other.starts_with(name + ".") { other[name.size] == '.' and other.has('.') }
+    }
+
+    prove (any other in dotted.sorted { other.starts_with(name + ".") })
+      == (any other, _ in members { other.starts_with(name + ".") })
+    prove identical(members.get(name), some(value))
     full_name = prefix + name
     if levels > 0
         and policy.may_open(full_name)
         and not dotted.has_prefix(name + ".")
-        and value.members() is some(members)
-        and not members.is_empty() {
+        and value.members() is some(inner)
+        and not inner.is_empty() {
+      prove identical(
+        object.open(name),
+        some(Object { policy, prefix: full_name + ".", members: inner, levels: levels - 1 }),
+      )
       @opened.push(full_name)
-      @add(policy, full_name + ".", members, levels - 1)
+      @add(policy, full_name + ".", inner, levels - 1)
     } else {
+      prove object.open(name) is none
       @fields[full_name] = value
     }
+
+    prove @has_member(object, name)
+    prove every other: Text { object.covers(name, other) or before.agrees_on(self, other) }
+    prove every done, _ in members {
+      if done != name and before.has_member(object, done) { @has_member(object, done) }
+    } by {
+      member_ignores_other_names(before, self, object, done)
+    }
+  }
+
+  prove every other: Text {
+    if @has(other) and other.starts_with(prefix) {
+      any name, _ in members { object.covers(name, other) }
+    }
+  } by {
+    prove not (old self).has(other)
+    prove not @agrees_on(old self, other)
   }
 }
 
 // The names in one object that have a dot. They're sorted so that a wide object doesn't take
 // quadratic time.
 type DottedNames { sorted: List<Text> }
+  claim every j in 0..@sorted.size {
+    every i in 0..j { @sorted[i] <= @sorted[j] }
+  }
 
 fn DottedNames.of(object: Record) -> DottedNames {
+  claim every name: Text {
+    result.sorted.has(name) == (object.has(name) and name.has('.'))
+  }
+
   DottedNames { sorted: object.keys().filter(name => name.has('.')).sorted() }
 }
 
 fn DottedNames.has_prefix(self, prefix: Str) -> Bool {
+  claim result == any name in @sorted { name.starts_with(prefix) }
+
   at = @sorted.partition_point(name => name < prefix)
   at < @sorted.size and @sorted[at].starts_with(prefix)
 }

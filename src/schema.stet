@@ -6,7 +6,7 @@ import ./cell { Cell, ColumnType, has_type }
 import ./column {
   Change, Column, Columns, additions, apply, can_apply, change_to, count_added_by, is_changed_by,
 }
-import ./opening { open_objects }
+import ./opening { fields_of, open_objects }
 import ./policy { Policy }
 import ./record { Record, Value }
 import ./row { Row }
@@ -160,10 +160,12 @@ pub fn Schema.sightings(self, source: Str, name: Str, column_type: ColumnType) -
 // Works out how to store a record, and grows the schema to suit. If storing it can fail, use
 // `accept_with`.
 pub fn Schema.accept(edit self, source: Str, record: Record) -> Accepted fails Rejected {
+  spec fields = fields_of(old @policy, record)
+
   claim fails == (old self).rejects(source, record)
-  claim if fails { identical(self, old self) } else { @follows(old self, source, record, result) }
+  claim if fails { identical(self, old self) } else { @follows(old self, source, fields, result) }
   claim if succeeds { identical(result, (old self).examine(source, record)) }
-  claim if succeeds { @has_counted(old self, source, record) }
+  claim if succeeds { @has_counted(old self, source, fields) }
   claim if succeeds { @forgot_only_stale(old self, source, result.row.overflow) }
   claim if succeeds { @stays_bounded(old self, source, result.row.overflow) }
 
@@ -178,9 +180,11 @@ pub fn Schema.accept_with<E>(
   record: Record,
   save: fn(Accepted) fails E,
 ) -> Accepted fails Rejected | E {
-  claim if fails { identical(self, old self) } else { @follows(old self, source, record, result) }
+  spec fields = fields_of(old @policy, record)
+
+  claim if fails { identical(self, old self) } else { @follows(old self, source, fields, result) }
   claim if succeeds { identical(result, (old self).examine(source, record)) }
-  claim if succeeds { @has_counted(old self, source, record) }
+  claim if succeeds { @has_counted(old self, source, fields) }
   claim if succeeds { @forgot_only_stale(old self, source, result.row.overflow) }
   claim if succeeds { @stays_bounded(old self, source, result.row.overflow) }
 
@@ -211,6 +215,13 @@ fn Schema.counted_overflow(self, source: Str, accepted: Accepted) -> Size {
 // Says where each field would go, without changing anything. It ignores `max_overflow`, so it can
 // explain why a record was rejected.
 pub fn Schema.examine(self, source: Str, record: Record) -> Accepted {
+  spec fields = fields_of(@policy, record)
+
+  claim result.row.stores(fields) and result.suits(@columns)
+  claim additions(result.changes) <= @quota_left(source)
+  claim @justifies(source, result)
+  claim @is_minimal(source, fields, result)
+
   if @policy.depth == 0 { return @place_all(source, record) }  // This saves copying the record.
 
   flat = open_objects(@policy, record)
@@ -224,6 +235,7 @@ fn Schema.place_all(self, source: Str, fields: Record) -> Accepted {
   claim additions(result.changes) <= @quota_left(source)
   claim @justifies(source, result)
   claim @is_minimal(source, fields, result)
+  claim result.row.opened.is_empty()
 
   var accepted = Accepted {}, quota_left = @quota_left(source)
   for name, value in fields {

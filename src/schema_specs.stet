@@ -292,16 +292,19 @@ pub spec fn matches(row: Row, columns: Columns) -> Bool {
   every name, cell in row.cells { columns.get(name)?.column_type == cell.column_type() }
 }
 
-// The changes are just those that the row's cells need, and no field is stored twice.
+// The changes are just those that the row's cells need, no field is stored twice, and no opened
+// object is also a field.
 pub spec fn Accepted.suits(self, columns: Columns) -> Bool {
-  can_apply(columns, @changes) and every name: Text {
-    if @row.cells.get(name) is some(cell) {
-      @changes.get(name) == change_to(columns, name, cell.column_type())
-        and not @row.overflow.has(name)
-    } else {
-      not @changes.has(name)
+  can_apply(columns, @changes)
+    and (every name in @row.opened { not @row.cells.has(name) and not @row.overflow.has(name) })
+    and every name: Text {
+      if @row.cells.get(name) is some(cell) {
+        @changes.get(name) == change_to(columns, name, cell.column_type())
+          and not @row.overflow.has(name)
+      } else {
+        not @changes.has(name)
+      }
     }
-  }
 }
 
 proof fn noting_then_forgetting_ages(
