@@ -2,8 +2,9 @@
 // for its proofs.
 
 import ./src/cell { ColumnType }
+import ./src/closing { is_rebuilt }
 import ./src/column { Columns, additions, count_added_by }
-import ./src/opening { fields_of, open_objects }
+import ./src/opening { Object, fields_of, open_objects }
 import ./src/policy { Policy }
 import ./src/record { Record }
 import ./src/row { Row }
@@ -43,6 +44,10 @@ pub fn rejected_records_are_never_saved(
 // Whatever arrives after a record, its row is still valid and still rebuilds it.
 pub fn rows_outlast_growth(edit schema: Schema, first: Arrival, later: [Arrival]) -> Row? {
   claim if result is some(row) { schema.is_valid(row) }
+  claim if result is some(row) and row.rebuild() returns rebuilt {
+    is_rebuilt(Object.of(old schema.policy, first.record), rebuilt)
+  }
+
   claim if result is some(row) and old schema.policy.depth == 0 and row.rebuild() returns rebuilt {
     every name: Text { identical(rebuilt.get(name), first.record.get(name)) }
   }

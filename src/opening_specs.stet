@@ -120,7 +120,7 @@ pub proof fn members_never_clash(object: Object, a: Str, b: Str, full_name: Str)
   }
 }
 
-proof fn no_opened_object_is_a_field(flat: Flat, object: Object, full_name: Text) {
+pub proof fn no_opened_object_is_a_field(flat: Flat, object: Object, full_name: Text) {
   require flat.lays_out(object) and full_name.starts_with(object.prefix)
   decreases max(object.levels, 0)
 
@@ -136,4 +136,16 @@ proof fn no_opened_object_is_a_field(flat: Flat, object: Object, full_name: Text
       no_opened_object_is_a_field(flat, inner, full_name)
     }
   }
+}
+
+pub proof fn depth_zero_opens_nothing(policy: Policy, record: Record) {
+  require policy.depth == 0
+
+  claim Flat { fields: record }.lays_out(Object.of(policy, record))
+
+  prove every name, _ in record {
+    Flat { fields: record }.has_member(Object.of(policy, record), name)
+  }
+
+  prove every name, _ in record { Object.of(policy, record).covers(name, name) }
 }

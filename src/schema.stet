@@ -6,7 +6,7 @@ import ./cell { Cell, ColumnType, has_type }
 import ./column {
   Change, Column, Columns, additions, apply, can_apply, change_to, count_added_by, is_changed_by,
 }
-import ./opening { fields_of, open_objects }
+import ./opening { Flat, Object, depth_zero_opens_nothing, fields_of, open_objects }
 import ./policy { Policy }
 import ./record { Record, Value }
 import ./row { Row }
@@ -221,12 +221,21 @@ pub fn Schema.examine(self, source: Str, record: Record) -> Accepted {
   claim additions(result.changes) <= @quota_left(source)
   claim @justifies(source, result)
   claim @is_minimal(source, fields, result)
+  claim result.row.is_from(Object.of(@policy, record))
 
-  if @policy.depth == 0 { return @place_all(source, record) }  // This saves copying the record.
+  // This saves copying the record.
+  if @policy.depth == 0 {
+    unopened = @place_all(source, record)
+    proof depth_zero_opens_nothing(@policy, record)
+    prove unopened.row.holds(Flat { fields: record })
+    return unopened
+  }
 
   flat = open_objects(@policy, record)
   var accepted = @place_all(source, flat.fields)
+  spec sent = flat
   accepted.row.opened = flat.opened
+  prove accepted.row.holds(sent)
   accepted
 }
 
