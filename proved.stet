@@ -332,7 +332,7 @@ pub fn no_column_widens_early(
       fields = arrival.fields(schema.policy)
       spec is_sent = needs(fields, before.columns, name, wider)
       prove if needs(fields, schema.columns, name, wider) { is_sent }
-      prove if accepted.changes.get(name) == :widen(wider) { is_sent }
+      proof only_a_needed_widening_is_made(before, source, arrival.record, name, wider)
 
       spec sent += if is_sent { 1 } else { 0 }
       spec was_early =
@@ -341,6 +341,19 @@ pub fn no_column_widens_early(
   }
 
   proof_only(not was_early)
+}
+
+proof fn only_a_needed_widening_is_made(
+  schema: Schema,
+  source: Str,
+  record: Record,
+  name: Str,
+  wider: ColumnType,
+) {
+  claim if schema.examine(source, record) returns accepted
+      and accepted.changes.get(name) == :widen(wider) {
+    needs(fields_of(schema.policy, record), schema.columns, name, wider)
+  }
 }
 
 // The record that makes it that many widens the column, whatever quota its source has. The count

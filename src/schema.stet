@@ -324,6 +324,10 @@ fn Schema.commit(edit self, source: Str, accepted: Accepted) {
 
   claim is_changed_by(old @columns, @columns, source, accepted.changes)
   claim @quota_left(source) == (old self).quota_left(source) - additions(accepted.changes)
+  claim every other: Text {
+    other == source or count_added_by(@columns, other) == count_added_by(old @columns, other)
+  }
+
   claim if accepted.suits(old @columns) {
     matches(accepted.row, @columns) and @is_valid(accepted.row)
   }
