@@ -207,7 +207,7 @@ pub fn a_steady_record_gets_in(edit schema: Schema, source: Str, record: Record,
   claim times < schema.policy.sightings or every name, _ in fields { schema.columns.has(name) }
 
   for sent in 0..times {
-    invariant identical(schema.policy, old schema.policy)
+    // A record that's on course isn't rejected, and accepting it keeps it on course.
     invariant is_on_course(schema, source, fields, sent)
 
     spec before = schema
@@ -324,7 +324,6 @@ pub fn no_column_widens_early(
   for arrival in stream {
     // The schema never counts more than was sent, so it can't think that a widening is due early.
     invariant schema.count(:widening, source, name, wider) <= sent
-    invariant identical(schema.policy, policy)
     invariant not was_early
 
     spec before = schema

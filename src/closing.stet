@@ -17,15 +17,7 @@ internal fn close_objects(take fields: Record, opened: [Text]) -> Record {
     if object.prefix == "" and flat.lays_out(object) { is_rebuilt(object, result) }
   }
 
-  if opened.is_empty() {
-    prove every object: Object {
-      if object.prefix == "" and flat.lays_out(object) { is_rebuilt(object, fields) }
-    } by {
-      fields_alone_are_the_record(flat, object)
-    }
-
-    return fields
-  }
+  if opened.is_empty() { return fields }
 
   var builder = Builder.new(fields, opened)
   builder.put_all(fields)
@@ -90,14 +82,7 @@ fn Builder.put_all(edit self, fields: Record) {
   claim @is_sorted_out() and @closed.is_empty() and identical(@names, old @names)
   claim every name: Text { identical(@placed.get(name), fields.get(name)) }
 
-  for name, value in fields {
-    invariant @is_sorted_out() and @closed.is_empty() and identical(@names, old @names)
-    invariant every other: Text {
-      identical(@placed.get(other), if _rest.has(other) { none } else { fields.get(other) })
-    }
-
-    @put(name, value)
-  }
+  for name, value in fields { @put(name, value) }
 }
 
 fn Builder.close_all(edit self) {
@@ -108,14 +93,8 @@ fn Builder.close_all(edit self) {
 
   // An object's name is longer than those of the objects around it, so it's closed before them.
   names = @objects.keys().sorted_by(name => -name.size)
-  prove every j in 0..names.size {
-    every i in 0..j { names[i] != names[j] }
-  }
-
   for at, name in names {
-    invariant @is_sorted_out() and identical(@names, old @names) and @has_written(old self)
     invariant every other: Text { @objects.has(other) == names[at..].has(other) }
-
     invariant every other: Text {
       if @closed.has(other) and at < names.size { other.size >= names[at].size }
     }
@@ -138,14 +117,7 @@ fn Builder.close(edit self, name: Str) {
 
   members = @objects.swap_remove(name) else never
   @closed = proof_only(@closed.with_entry(name, members))
-  prove every parent: Text? { identical(@contents(parent), (old self).contents(parent)) }
-  prove every parent: Text?, own_name: Text { @is_right_at(parent, own_name) } by {
-    prove (old self).is_right_at(parent, own_name)
-  }
-
-  value = Value.object(members)
-  prove is_written(value, members)
-  @put(name, value)
+  @put(name, Value.object(members))
 }
 
 fn Builder.put(edit self, name: Str, value: Value) {
@@ -161,7 +133,6 @@ fn Builder.put(edit self, name: Str, value: Value) {
   @placed = proof_only(@placed.with_entry(name, value))
   prove is_direct(@names, prefix_of(parent), own_name)
   prove every other: Text?, in_other: Text { @is_right_at(other, in_other) } by {
-    prove (old self).is_right_at(other, in_other)
     if @contents(other) is not none
         and is_direct(@names, prefix_of(other), in_other)
         and prefix_of(other) + in_other == name {
@@ -182,10 +153,6 @@ fn Builder.split(self, name: Str) -> (Text?, Text) {
   }
 
   for at in reverse 0..name.size {
-    invariant every other, _ in @objects {
-      if name.starts_with(other + ".") { other.size < at }
-    }
-
     if name[at] == '.' and @name_sizes.has(at) and @objects.has(name[..at]) {
       return (name[..at], name[at + 1..])
     }

@@ -86,11 +86,6 @@ proof fn a_name_has_one_parent(objects: SpecSet<Text>, a: Text?, in_a: Text, b: 
   require prefix_of(a) + in_a == prefix_of(b) + in_b
 
   claim a == b and in_a == in_b
-
-  if a is some(name) { prove (prefix_of(b) + in_b).starts_with(name + ".") }
-  if b is some(name) { prove (prefix_of(a) + in_a).starts_with(name + ".") }
-  prove prefix_of(a).size == prefix_of(b).size
-  prove prefix_of(a) == prefix_of(b)
 }
 
 // This is why an object isn't opened if a name beside it begins with its own and a dot.
@@ -108,29 +103,18 @@ proof fn members_are_the_direct_names(
 
   full_name = object.prefix + own_name
   if object.members.has(own_name) {
-    prove flat.has_member(object, own_name)
     prove every other: Text {
       if objects.has(other) and other.size >= object.prefix.size {
         not full_name.starts_with(other + ".")
       }
     } by {
       if full_name.starts_with(other + ".") {
-        prove other.starts_with(object.prefix) and flat.has(other)
-        prove every member, _ in object.members { not object.covers(member, other) } by {
-          prove flat.has_member(object, member)
-          prove if object.covers(member, other) { object.covers(member, full_name) }
-          members_never_clash(object, member, own_name, full_name)
-        }
+        prove every member, _ in object.members { not object.covers(member, other) }
       }
     }
   } else if flat.has(full_name) {
-    prove full_name.starts_with(object.prefix)
     prove every member, _ in object.members {
       if object.covers(member, full_name) { not is_direct(objects, object.prefix, own_name) }
-    } by {
-      prove flat.has_member(object, member)
-      prove member != own_name and full_name != object.prefix + member
-      prove objects.has(object.prefix + member)
     }
   }
 }
@@ -171,29 +155,12 @@ proof fn closing_undoes_opening(
     }
   } by {
     members_are_the_direct_names(flat, builder.names, object, name)
-    prove builder.is_right_at(parent, name)
     if object.members.has(name) { prove flat.has_member(object, name) }
     if object.open(name) is some(inner) {
       prove builder.closed.has(object.prefix + name)
       if builder.closed.get(object.prefix + name) is some(members) {
         closing_undoes_opening(builder, flat, inner, object.prefix + name, members)
-        prove is_written(rebuilt.get(name), members) and is_rebuilt(inner, members)
       }
     }
-  }
-}
-
-proof fn fields_alone_are_the_record(flat: Flat, object: Object) {
-  require flat.lays_out(object) and object.prefix == "" and flat.opened.is_empty()
-
-  claim is_rebuilt(object, flat.fields)
-
-  prove every name: Text { object.open(name) is none } by {
-    if object.members.has(name) { prove flat.has_member(object, name) }
-  }
-
-  prove every name: Text { identical(flat.fields.get(name), object.members.get(name)) } by {
-    members_are_the_direct_names(flat, SpecSet<Text>(), object, name)
-    if object.members.has(name) { prove flat.has_member(object, name) }
   }
 }

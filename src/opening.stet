@@ -38,12 +38,12 @@ fn Flat.add(edit self, policy: Policy, prefix: Str, members: Record, levels: Dep
 
   dotted = DottedNames.of(members)
   for name, value in members {
-    invariant every done, _ in members { _rest.has(done) or @has_member(object, done) }
     invariant every other: Text {
       @agrees_on(old self, other)
         or any done, _ in members { not _rest.has(done) and object.covers(done, other) }
     }
 
+    // No other member has taken a full name that this one needs.
     spec before = self
     prove every other: Text, full: Text {
       if members.has(other) and object.covers(other, full) and object.covers(name, full) {
@@ -57,6 +57,7 @@ fn Flat.add(edit self, policy: Policy, prefix: Str, members: Record, levels: Dep
       if object.covers(name, other) { not @has(other) }
     }
 
+    // Only a name with a dot can keep this member from being opened.
     prove every other: Text {
       if other.starts_with(name + ".") { other[name.size] == '.' and other.has('.') }
     }
@@ -64,6 +65,7 @@ fn Flat.add(edit self, policy: Policy, prefix: Str, members: Record, levels: Dep
     prove (any other in dotted.sorted { other.starts_with(name + ".") })
       == (any other, _ in members { other.starts_with(name + ".") })
     prove identical(members.get(name), some(value))
+
     full_name = prefix + name
     if levels > 0
         and policy.may_open(full_name)
@@ -81,6 +83,7 @@ fn Flat.add(edit self, policy: Policy, prefix: Str, members: Record, levels: Dep
       @fields[full_name] = value
     }
 
+    // This member is in place, and the earlier ones are as they were.
     prove @has_member(object, name)
     prove every other: Text { object.covers(name, other) or before.agrees_on(self, other) }
     prove every done, _ in members {
@@ -88,15 +91,6 @@ fn Flat.add(edit self, policy: Policy, prefix: Str, members: Record, levels: Dep
     } by {
       member_ignores_other_names(before, self, object, done)
     }
-  }
-
-  prove every other: Text {
-    if @has(other) and other.starts_with(prefix) {
-      any name, _ in members { object.covers(name, other) }
-    }
-  } by {
-    prove not (old self).has(other)
-    prove not @agrees_on(old self, other)
   }
 }
 

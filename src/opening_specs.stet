@@ -96,8 +96,6 @@ proof fn member_ignores_other_names(a: Flat, b: Flat, object: Object, name: Str)
 
   claim b.has_member(object, name)
 
-  prove a.agrees_on(b, object.prefix + name)
-
   if object.open(name) is some(inner) { layout_ignores_other_names(a, b, inner) }
 }
 
@@ -107,17 +105,6 @@ pub proof fn members_never_clash(object: Object, a: Str, b: Str, full_name: Str)
   require object.members.has(a) and object.members.has(b)
 
   claim if object.covers(a, full_name) and object.covers(b, full_name) { a == b }
-
-  if object.covers(a, full_name) and object.covers(b, full_name) {
-    own_name = full_name.bytes[object.prefix.size..]
-    prove own_name.starts_with(a) and (own_name.size == a.size or own_name[a.size] == '.')
-    prove own_name.starts_with(b) and (own_name.size == b.size or own_name[b.size] == '.')
-    prove if a.size < b.size { b.starts_with(a + ".") }
-    prove if b.size < a.size { a.starts_with(b + ".") }
-    prove if a.size < b.size { object.open(a) is none }
-    prove if b.size < a.size { object.open(b) is none }
-    prove a.size == b.size
-  }
 }
 
 pub proof fn no_opened_object_is_a_field(flat: Flat, object: Object, full_name: Text) {
@@ -131,7 +118,6 @@ pub proof fn no_opened_object_is_a_field(flat: Flat, object: Object, full_name: 
       not (flat.opened.has(full_name) and flat.fields.has(full_name))
     }
   } by {
-    prove flat.has_member(object, name)
     if object.open(name) is some(inner) and full_name.starts_with(inner.prefix) {
       no_opened_object_is_a_field(flat, inner, full_name)
     }
@@ -142,10 +128,4 @@ pub proof fn depth_zero_opens_nothing(policy: Policy, record: Record) {
   require policy.depth == 0
 
   claim Flat { fields: record }.lays_out(Object.of(policy, record))
-
-  prove every name, _ in record {
-    Flat { fields: record }.has_member(Object.of(policy, record), name)
-  }
-
-  prove every name, _ in record { Object.of(policy, record).covers(name, name) }
 }

@@ -225,17 +225,13 @@ pub fn Schema.examine(self, source: Str, record: Record) -> Accepted {
 
   // This saves copying the record.
   if @policy.depth == 0 {
-    unopened = @place_all(source, record)
     proof depth_zero_opens_nothing(@policy, record)
-    prove unopened.row.holds(Flat { fields: record })
-    return unopened
+    return @place_all(source, record)
   }
 
   flat = open_objects(@policy, record)
   var accepted = @place_all(source, flat.fields)
-  spec sent = flat
   accepted.row.opened = flat.opened
-  prove accepted.row.holds(sent)
   accepted
 }
 
