@@ -1,6 +1,6 @@
 # accrete
 
-A Stet package that grows a table's schema safely as unfamiliar records arrive. A field gets a column once its source has sent it often enough. A column widens once a source has needed that as often, and only if nothing is lost. Every other value goes to the row's overflow. Each source has a quota of columns. The package does no I/O: it tells you which changes to make and what to store.
+A Stet package that grows a table's schema safely as unfamiliar records arrive. A field gets a column once its source has sent it often enough. A column widens once a source has needed that as often, and only if nothing is lost. Every other value goes to the row's overflow. Each source has a quota of columns. The members of nested objects can be fields too. The package does no I/O: it tells you which changes to make and what to store.
 
 ## Using it
 Add it with `stet add PATH/TO/THIS/FOLDER local/accrete`.
@@ -37,10 +37,11 @@ With a real database, call `accept_with`, as [demo/main.stet](demo/main.stet) do
 | `schema.accept(source, record)` | Returns the `changes` to make, the `row` to store, and the `reasons` for its overflow. Fails with `Rejected` if too much would overflow. |
 | `schema.accept_with(source, record, save)` | The same, but the schema changes only once your `save` has succeeded. A rejected record isn't passed to `save`. |
 | `schema.examine(source, record)` | Says where each field would go, and changes nothing. |
-| `schema.is_valid(row)` | Whether a stored row fits the schema. |
+| `schema.is_valid(row)` | Whether a stored row fits the schema, and none of its opened names is also a field. |
 | `schema.columns`, `quota_left(source)`, `sightings(source, name, type)` | Where things stand. Once a field has a column, its sightings are those toward widening it. |
-| `row.rebuild()`, `row.get(name)` | The original record, or one field of it. Load a row as `Row { cells, overflow }`, with no cell for a NULL. `Value.parse(text)` reads what a `json` column holds. |
+| `row.rebuild()`, `row.get(name)` | The original record, or one field or opened object by its full name. An opened object takes a pass over the row, so rebuild it if you need many. Load a row as `Row { cells, overflow, opened }`, with no cell for a NULL. `Value.parse(text)` reads what a `json` column holds. |
 | `parse_record(text)`, `encode_record(record)` | Read and write a record, or an overflow, as JSON. A record is also just a `Map<Text, Value>`. |
+| `parse_opened(text)`, `encode_opened(opened)` | Read and write a row's `opened` as a JSON list of strings. Reading refuses anything else. |
 
 | In a `Policy` | Meaning |
 |-|-|
@@ -49,10 +50,41 @@ With a real database, call `accept_with`, as [demo/main.stet](demo/main.stet) do
 | `max_overflow` | The most fields that a record may put in the overflow. There's no limit by default. `unfamiliar` fields don't count, up to as many as the source would have quota left after the record's own new columns, and `too_wide` ones never do. `Rejected` says how many fields did count. |
 | `memory` | A field's sightings may be forgotten once its source has sent this many other unfamiliar fields since the last one. Those toward a widening are kept apart, and may be forgotten after this many other `too_wide` fields. It's 10,000 by default. |
 | `max_name` | The most bytes of UTF-8 in the name of a new column. It's 256 by default. A field with a longer name and no column goes to the overflow as `long_name`, and nothing of its name is kept. |
+| `depth` | How many levels of objects are opened, from 0 to 16. It's 0 by default. |
+| `whole` | The full names of objects that are never opened. It's empty by default. |
 
-The column types are `bool`, `int32`, `int64`, `float64`, `text` and `json`, which holds lists and objects. Only `int32` widens, to `int64` or `float64`.
+The column types are `bool`, `int32`, `int64`, `float64`, `text` and `json`, which holds lists, and objects that aren't opened. Only `int32` widens, to `int64` or `float64`.
+
+### Nested objects
+An opened object is no longer a field. Each of its members is one, under a full name such as `ctx.os.name`, and every rule for a field holds for it.
+
+```stet
+test "a nested event's members get columns" {
+  var schema = Schema.new(Policy { sightings: 1, quota: 100, depth: 2, whole: Set.of(["raw"]) })
+  event = `{"raw":{"k":1},"ctx":{"ip":"x","os":{"name":"iOS"}}}`
+
+  row = schema.accept("app", accrete.parse_record(event)).row
+  expect schema.columns.keys() == ["raw", "ctx.ip", "ctx.os.name"]
+  expect accrete.encode_opened(row.opened) == `["ctx","ctx.os"]`
+
+  expect row.get("ctx.os.name") == :text("iOS") and row.get("ctx.os")?.json() == `{"name":"iOS"}`
+  expect accrete.encode_record(row.rebuild()) == event
+}
+```
+
+An object is opened if, and only if, all of these are true:
+- It's within `depth` levels. A record's own fields are level 1.
+- It has a member.
+- Its full name isn't in `whole`, and is shorter than `max_name`.
+- Nothing beside it has a name that begins with its own name and a dot.
+- Each member's value can be read by itself. A name that's repeated very deep can prevent that.
+
+Otherwise it's one `json` value, as every list is, and nothing inside it is opened. The member b of a, and a field that's sent as `a.b`, share their sightings and their column, but each record comes back in the shape that it was sent. Members may come back in another order, or with a number spelled differently. `==` compares nested values by their text, so compare such records by `json.normalize`.
+
+A restart may change `depth` and `whole`. Old columns stay, and still count against their quotas.
 
 ### What's up to you
+- **You must store `opened` with each row** once `depth` is above 0. Without it a row is still valid, but `{"a":{"b":1}}` comes back as `{"a.b":1}`. It's empty by default, so rows that were stored without opening anything load as before.
 - **Senders choose the field names.** Quote them in SQL, and map them to names of your own if your database folds case or cuts long names short.
 - **Take `source` from a sender's credentials.** Each new name gets a new quota, and its own memory.
 - **Limit a record's bytes, and how many sources there are.** A source that goes quiet keeps what it has. By default one source, even with no quota, can make a schema hold about 20,000 names of 256 bytes, and as many again of your int32 columns' names.
@@ -60,11 +92,14 @@ The column types are `bool`, `int32`, `int64`, `float64`, `text` and `json`, whi
 - **Have one Schema for each table.** A copy grows by itself.
 
 ## What's proved
-- A row that's valid stays valid, whatever is accepted later. Each cell of a valid row has a column that holds its value.
-- A row's cells and overflow rebuild exactly the record that was passed in.
+A member of an opened object is a field in all of these, under its full name.
+
+- A row that's valid stays valid, whatever is accepted later. Each cell of a valid row has a column that holds its value, and none of its opened names is also a field.
+- A row has just the fields and the opened objects that the rules above give its record, and no two of them share a full name. `row.get` gives each field's value.
+- A row rebuilds the record that was passed in, with the same nesting, whatever its names are. Each field is back in its own object with its own value, and nothing is added. With `depth` 0, that's exactly the record.
 - A column only widens to a type that holds all of the old type's values, and a cell that's cast to it keeps its value.
 - A column only widens for a value that it can't hold, and is added or widened with the narrowest type that will do. `int64` counts as narrower than `float64`.
-- No source adds more columns than its quota, counting those that were passed to `Schema.new`, and none is told that it's over its quota before then.
+- No source adds more columns than its quota, however it nests its fields, counting those that were passed to `Schema.new`, and none is told that it's over its quota before then.
 - A record is rejected if, and only if, more of its fields count toward `max_overflow` than that allows. It's never passed to `save`. Any other record is passed to `save` once, with the changes and the row that are returned.
 - A rejected record leaves the schema exactly as it was, including its sightings. So does a `save` that fails.
 - The returned changes are all that happened to the columns, and each returned cell has its column's type.
@@ -76,21 +111,25 @@ The column types are `bool`, `int32`, `int64`, `float64`, `text` and `json`, whi
 - No new column has a name longer than `max_name`, and a schema remembers no such field name, other than those of its columns.
 - No value goes to the overflow unless the reason given is true.
 - For each source, a schema holds the sightings of fewer than twice `memory` names, plus as many as that source's largest overflow had. Its sightings toward widening are only of columns' names, and have the same bound again.
-- A restart from the same columns keeps every row valid and refills no quota. It can only be refused if the new policy lowers a quota.
+- A restart from the same columns keeps every row valid and refills no quota, whatever `depth` and `whole` become. It can only be refused if the new policy lowers a quota.
 
 [proved.stet](proved.stet) has the laws about `save`, restarts and whole streams.
 
 ### Where the proofs stop
 - They begin at a `Record` and end at what `save` is given. They don't cover JSON, or what your database does.
+- A nested value is JSON text. So reading an object's members, deciding that they can't be read, and writing them out as an object again are only tested. What happens to the members in between is proved.
 - A stream runs through one Schema, so a restart ends it, and the next starts with no sightings.
 - Those of `accept_with` are checked for a `save` that does nothing, one that may fail, and one that also records what it's given.
 
 ## What's only tested
 - That the earliest fields in a record get the last of a quota.
 - The numbers that `Rejected` gives.
-- Reading and writing JSON and its numbers, and that a `json` cell loads back at any depth.
-- That a field which got a cell gets one again if its record is resent.
-- Whole streams, against a plain model and a stand-in database. They have failed saves, restarts under new policies, sources with their own quotas, long names, widenings, and memory that fills up.
+- Reading and writing JSON, its numbers and `opened`, and that a `json` cell loads back at any depth.
+- The order of a record's members and of `opened`, and what `row.get` gives for an opened object. Those are tried against a plain model, on trees whose names clash.
+- What's rebuilt from an odd row that no schema made, and that it doesn't crash. Each index and lookup in putting its members back is proved safe.
+- That an object of 100,000 members, or 100,000 small objects, is accepted and rebuilt. [test/flood.stet](test/flood.stet) does both in seconds.
+- That a field which got a cell gets one again if its record is resent, and still has that field.
+- Whole streams, against a plain model and a stand-in database. They have failed saves, restarts under new policies, sources with their own quotas, long names, widenings, opened objects, and memory that fills up.
 
 ## What's checked at run time
 `Number.from_float` takes only finite numbers, a policy's numbers have to be in range, and a counter panics rather than overflow.
