@@ -1,13 +1,13 @@
 # Notes
 
 ## Open questions
-None.
+- **Should a source that's forgotten get its quota back?** The ticket says that it "starts over, like one that the schema has never seen", and also that its columns stay. A fresh quota would let it add more columns than its quota, which rule 4 forbids, and `Schema.new` would then refuse the table's own columns at the next restart. So it doesn't: its sightings start over, and its columns still count against it. To let a source add more, raise its entry in `quotas` at a restart.
 
 ## Rules that must always hold
 1. A record that was accepted is still valid, and still means the same, however the schema grows.
 2. A row that I store and load again rebuilds the record that I sent, with the same nesting, whatever its names are.
 3. A column only changes to a type that holds every value that it could hold before.
-4. No source adds more fields than its quota, however it nests them.
+4. No source adds more fields than its quota, however it nests them, and however often it's forgotten.
 5. A rejected record changes nothing.
 6. A field gets a column after enough sightings, and no sooner.
 7. If I make the changes that I'm given, my table matches the schema and the stored form fits it.
@@ -15,6 +15,8 @@ None.
 9. No column widens until one source has really sent `sightings` values that need the wider type.
 10. A schema remembers no name longer than `max_name`, other than those of its columns.
 11. A row stays valid and rebuilds the same record, whatever `depth` and `whole` become later.
+12. Forgetting one source changes nothing of where any other source stands.
+13. No sighting from before a source was forgotten ever counts again.
 
 In all of these notes, a member of an opened object is a field, under its full name. The opened object itself isn't one.
 
@@ -32,7 +34,8 @@ In all of these notes, a member of an opened object is a field, under its full n
 - A value that its column could only hold by widening is a sighting for the narrowest type that would do, and for no other. It's `too_wide` until its source has sent `sightings` of them for that type. What was sent before the field had its column doesn't count.
 - Any source may use or widen any column, at no cost to its quota.
 - A field with no column, whose name has more than `max_name` bytes of UTF-8, is `long_name` and is never a sighting. If no type holds its value, it's `untyped` instead. A column that's passed to `Schema.new` may have a name of any length.
-- A quota never refills. `Schema.new` fails if a policy gives a source less than it has already used.
+- A quota never refills, even if its source is forgotten. `Schema.new` fails if a policy gives a source less than it has already used.
+- Forgetting a source, by its exact name, drops its sightings of both kinds and frees their memory. The columns and the policy stay as they are. It can't fail, does nothing if the source has no sightings, and takes no longer for there being many other sources.
 - Sightings don't survive a restart, which only delays a new column or a widening.
 - `parse_record` refuses JSON that isn't an object, repeats a name or has half a surrogate pair. Below a value's first 99 levels, a repeated name is kept as it was written. `Value.parse` reads a value just as `parse_record` does.
 - `parse_opened` refuses half a surrogate pair too, and anything that isn't a JSON list of strings.
