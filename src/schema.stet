@@ -199,6 +199,13 @@ pub fn Schema.accept_with<E>(
   accepted
 }
 
+// Drops all of a source's sightings, and frees their memory. Its columns stay, and still count
+// against its quota, or it could add any number of them by being forgotten in between.
+pub fn Schema.forget_source(edit self, source: Str) {
+  @seen.swap_remove(source)
+  @seen_too_wide.swap_remove(source)
+}
+
 // How many of a record's fields count toward `max_overflow`. Those that are on their way to a
 // column, or a wider one, don't. Otherwise a record with enough of them would be rejected forever.
 fn Schema.counted_overflow(self, source: Str, accepted: Accepted) -> Size {
@@ -313,7 +320,7 @@ fn Schema.is_familiar(self, source: Str, name: Str, column_type: ColumnType) -> 
   @sightings(source, name, column_type) + 1 >= @policy.sightings
 }
 
-// Every change to a schema is made through here, and it can't fail partway.
+// All that a record changes in a schema is changed here, and it can't fail partway.
 fn Schema.commit(edit self, source: Str, accepted: Accepted) {
   proved require can_apply(@columns, accepted.changes)
   proved require additions(accepted.changes) <= @quota_left(source)
