@@ -44,7 +44,7 @@ data Limits {
   whole: List<Name>,
 }
 
-type Step = arrive(Arrival) | restart(Limits)
+type Step = arrive(Arrival) | restart(Limits) | forget_source(Source)
 
 fn Limits.policy(self) -> Policy {
   var policy = Policy { sightings: @sightings, quota: @quota, max_overflow: @max_overflow }
@@ -118,7 +118,7 @@ data Sighting {
 type Model {
   limits: Limits,
   history: List<Arrival> = [],
-  seen: List<Sighting> = [],  // Since the last restart.
+  seen: List<Sighting> = [],  // Since the last restart, or since their source was forgotten.
   columns: Map<Text, ColumnType>,
   adders: List<Source> = [],
 }
@@ -263,6 +263,9 @@ type Event =
   | member_added
   | member_over_quota
   | depth_lowered
+  | source_forgotten
+  | too_wide_source_forgotten
+  | forgotten_with_columns
 
 type Run {
   schema: Schema,
@@ -341,6 +344,20 @@ fn Run.restart(edit self, limits: Limits) {
   }
 }
 
+// The model keeps its `adders`, since no source may ever add more columns than its quota.
+fn Run.forget_source(edit self, source: Source) {
+  for each in @model.seen {
+    if each.source == source and not each.is_forgotten {
+      @reached.add(if each.had_column { :too_wide_source_forgotten } else { :source_forgotten })
+    }
+  }
+
+  if @model.adders.has(source) { @reached.add(:forgotten_with_columns) }
+
+  @schema.forget_source(source.name)
+  @model.seen.retain(each => each.source != source)
+}
+
 fn Run.compare(edit self) {
   expect @database.rows.size == @model.history.size and @database.columns == @schema.columns
   for source in Source.all {
@@ -374,6 +391,7 @@ fn check_stream(limits: Limits, declared: [Name], stream: [Step]) -> Set<Event> 
     match step {
       :arrive(arrival) => run.arrive(arrival)
       :restart(next) => run.restart(next)
+      :forget_source(source) => run.forget_source(source)
     }
 
     run.compare()
@@ -442,6 +460,9 @@ fn random_sample(edit rng: random.Rng, name: Name) -> Sample {
 
 fn random_step(edit rng: random.Rng) -> Step {
   if rng.below(25) == 0 { return :restart(random_limits(edit rng)) }
+  if rng.below(25) == 0 {
+    return :forget_source(Source.all[rng.below(Source.all.size)])
+  }
 
   :arrive(Arrival {
     source: Source.all[rng.below(Source.all.size)],
