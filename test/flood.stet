@@ -83,11 +83,47 @@ fn rebuild_an_odd_row() {
   }
 }
 
+// This would take minutes if forgetting one source took a pass over the others.
+fn forget_many_sources() {
+  var schema = Schema.new(Policy { sightings: 3, quota: 9 })
+  sources = List.filled_by(100_000, i => "source {i}")
+  for source in sources { send(edit schema, source, accrete.parse_record(`{"x":1}`)) }
+
+  for source in sources {
+    if schema.sightings(source, "x", :int32) != 1 { panic("a source lost its sighting early") }
+    schema.forget_source(source)
+  }
+
+  if sources.any(source => schema.sightings(source, "x", :int32) > 0) {
+    panic("a forgotten source still has a sighting")
+  }
+}
+
+// If they weren't forgotten, these sources would make a schema hold about 800 MB.
+fn forget_sources_as_they_go() {
+  var schema = Schema.new(Policy { sightings: 3, quota: 9 })
+  for trial in 0..1000 {
+    source = "trial {trial}"
+    record = numbered_fields(trial * 5000, 5000)
+    _ = schema.accept(source, record)
+    if record.any((name, _) => schema.sightings(source, name, :int32) != 1) {
+      panic("a one-off name wasn't counted")
+    }
+
+    schema.forget_source(source)
+    if record.any((name, _) => schema.sightings(source, name, :int32) > 0) {
+      panic("a forgotten source's name is still counted")
+    }
+  }
+}
+
 fn main() {
   flood_with_long_names()
   grow_a_wide_table()
   open_large_objects()
   rebuild_an_odd_row()
+  forget_many_sources()
+  forget_sources_as_they_go()
 
   var schema = Schema.new(Policy { sightings: 3, quota: 50 })
 
