@@ -99,6 +99,10 @@ pub fn Schema.new(take policy: Policy, take columns: Columns = Map()) -> Schema 
     every goal: Goal, source: Text { result.names_held(goal, source) == 0 }
   }
 
+  claim if succeeds {
+    every source: Text { result.is_stranger(source) }
+  }
+
   var added = Map<Text, Size>()
   for at, column in columns.values() {
     invariant every source: Text {
@@ -202,6 +206,17 @@ pub fn Schema.accept_with<E>(
 // Drops all of a source's sightings, and frees their memory. Its columns stay, and still count
 // against its quota, or it could add any number of them by being forgotten in between.
 pub fn Schema.forget_source(edit self, source: Str) {
+  claim @is_stranger(source)
+  claim every name: Text, each: ColumnType { @sightings(source, name, each) == 0 }
+  claim identical(@policy, old @policy) and identical(@columns, old @columns)
+  claim every each: Text { @quota_left(each) == (old self).quota_left(each) }
+  claim @remembers_others_as(old self, source)
+  claim every other: Text, name: Text, each: ColumnType {
+    other == source or @sightings(other, name, each) == (old self).sightings(other, name, each)
+  }
+
+  claim if (old self).is_stranger(source) { identical(self, old self) }
+
   @seen.swap_remove(source)
   @seen_too_wide.swap_remove(source)
 }

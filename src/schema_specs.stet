@@ -72,6 +72,18 @@ spec fn Schema.memory_of(self, goal: Goal, source: Str) -> Sightings? {
   }
 }
 
+// The source has no memory of either kind, not even an empty one.
+pub spec fn Schema.is_stranger(self, source: Str) -> Bool {
+  @memory_of(:column, source) is none and @memory_of(:widening, source) is none
+}
+
+// Every other source has the same sightings as before, and each is just as near to being forgotten.
+pub spec fn Schema.remembers_others_as(self, before: Schema, source: Str) -> Bool {
+  every goal: Goal, other: Text {
+    other == source or identical(@memory_of(goal, other), before.memory_of(goal, other))
+  }
+}
+
 pub spec fn Schema.count(self, goal: Goal, source: Str, name: Str, column_type: ColumnType) -> Int {
   @memory_of(goal, source)?.count(name, column_type) else 0
 }
