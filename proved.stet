@@ -1,5 +1,5 @@
-// Laws about what `save` is given, a restart, and a whole stream of records. This file is only here
-// for its proofs.
+// Laws about what `save` is given, a restart, and a whole stream of records, in which any source
+// may be forgotten at any point. This file is only here for its proofs.
 
 import ./src/cell { ColumnType }
 import ./src/closing { is_rebuilt }
@@ -11,6 +11,8 @@ import ./src/row { Row }
 import ./src/schema { Accepted, Goal, Rejected, Schema, needs, sends, subset_is_no_larger }
 
 pub data Arrival { source: Text, record: Record, save_fails: Bool }
+
+pub type Step = arrive(Arrival) | forget(Text)
 
 data NotSaved {}
 
@@ -41,8 +43,8 @@ pub fn rejected_records_are_never_saved(
   (:accepted(accepted), given)
 }
 
-// Whatever arrives after a record, its row is still valid and still rebuilds it.
-pub fn rows_outlast_growth(edit schema: Schema, first: Arrival, later: [Arrival]) -> Row? {
+// Whatever follows a record, its row is still valid and still rebuilds it.
+pub fn rows_outlast_growth(edit schema: Schema, first: Arrival, later: [Step]) -> Row? {
   claim if result is some(row) { schema.is_valid(row) }
   claim if result is some(row) and row.rebuild() returns rebuilt {
     is_rebuilt(Object.of(old schema.policy, first.record), rebuilt)
@@ -53,30 +55,42 @@ pub fn rows_outlast_growth(edit schema: Schema, first: Arrival, later: [Arrival]
   }
 
   accepted = try receive(edit schema, first)
-  for arrival in later {
+  for step in later {
     invariant schema.is_valid(accepted.row)
 
-    _ = receive(edit schema, arrival)
+    match step {
+      :arrive(arrival) => _ = receive(edit schema, arrival)
+      :forget(gone) => schema.forget_source(gone)
+    }
   }
 
   accepted.row
 }
 
 // This counts what the caller is told to add, and doesn't rely on the schema's own bookkeeping.
-// What's left is exact, so a source isn't denied any of its quota either.
+// What's left is exact, so a source isn't denied any of its quota either. Being forgotten gives
+// none of it back.
 pub fn additions_stay_within_quota(
   edit schema: Schema,
   source: Str,
-  stream: [Arrival],
+  stream: [Step],
 ) -> ProofOnly<Bool> {
   claim result
 
   spec quota = schema.policy.quotas.get(source) else schema.policy.quota
   spec var added = count_added_by(schema.columns, source)
-  for arrival in stream {
+  for step in stream {
     invariant identical(schema.policy, old schema.policy)
     invariant added == count_added_by(schema.columns, source)
     invariant added + schema.quota_left(source) == quota
+
+    arrival = match step {
+      :arrive(next) => next
+      :forget(gone) => {
+        schema.forget_source(gone)
+        continue
+      }
+    }
 
     if receive(edit schema, arrival) is some(accepted) and arrival.source == source {
       spec added += additions(accepted.changes)
@@ -107,25 +121,34 @@ pub fn restart_keeps_rows_and_quotas(schema: Schema, policy: Policy) -> Schema? 
 }
 
 // A column is only added once its source has really sent the field often enough, with values that
-// the column's type holds. This counts the accepted records, and doesn't rely on the schema's
-// counts.
+// the column's type holds. This counts the accepted records since the source was last forgotten,
+// and doesn't rely on the schema's counts.
 pub fn no_column_is_added_early(
   policy: Policy,
   columns: Columns,
   source: Str,
   name: Str,
   column_type: ColumnType,
-  stream: [Arrival],
+  stream: [Step],
 ) -> ProofOnly<Bool> {
   claim if succeeds { result }
 
   var schema = Schema.new(policy, columns)
   spec var sent = 0
   spec var was_early = false
-  for arrival in stream {
+  for step in stream {
     invariant identical(schema.policy, policy)
     invariant schema.count(:column, source, name, column_type) <= sent
     invariant not was_early
+
+    arrival = match step {
+      :arrive(next) => next
+      :forget(gone) => {
+        schema.forget_source(gone)
+        spec sent = if gone == source { 0 } else { sent }
+        continue
+      }
+    }
 
     if receive(edit schema, arrival) is some(accepted) and arrival.source == source {
       fields = arrival.fields(schema.policy)
@@ -140,13 +163,13 @@ pub fn no_column_is_added_early(
 
 // A field that has been sent often enough has a column, unless its name is too long or its source
 // has no quota left. Its sightings only lapse if the source sends `memory` other unfamiliar fields
-// between two of them.
+// between two of them, or is itself forgotten.
 pub fn no_column_is_added_late(
   edit schema: Schema,
   source: Str,
   name: Str,
   column_type: ColumnType,
-  stream: [Arrival],
+  stream: [Step],
 ) -> ProofOnly<Bool> {
   claim result
 
@@ -154,13 +177,22 @@ pub fn no_column_is_added_late(
   spec var sent = 0
   spec var since = SpecSet<Text>()  // The unfamiliar fields that were sent since this one last was.
   spec var was_late = false
-  for arrival in stream {
+  for step in stream {
     invariant identical(schema.policy, policy)
     invariant schema.columns.has(name) or schema.count(:column, source, name, column_type) >= sent
     invariant sent == 0
       or schema.columns.has(name)
       or since.has_all(schema.seen_since(:column, source, name))
     invariant not was_late
+
+    arrival = match step {
+      :arrive(next) => next
+      :forget(gone) => {
+        schema.forget_source(gone)
+        spec sent = if gone == source { 0 } else { sent }
+        continue
+      }
+    }
 
     spec before = schema
     if receive(edit schema, arrival) is some(accepted) and arrival.source == source {
@@ -170,7 +202,7 @@ pub fn no_column_is_added_late(
       // The schema noted just those fields, so any that pushed this one out were really sent.
       spec sighted = schema.sighted_in(:column, accepted.row.overflow)
       proof sightings_match_reasons(before, schema, source, fields, accepted)
-      prove schema.ages(before, :column, source, name, sighted)
+      proof accepting_ages(before, schema, :column, source, name, accepted.row.overflow)
       proof subset_is_no_larger(
         before.seen_since(:column, source, name).union(sighted),
         since.union(unfamiliar),
@@ -180,16 +212,35 @@ pub fn no_column_is_added_late(
       spec is_sent = sends(fields, name, column_type) and name.size <= policy.max_name
       spec sent = if is_sent { sent + 1 } else if since.size() < policy.memory { sent } else { 0 }
       spec is_due = is_sent and sent >= policy.sightings and schema.quota_left(source) > 0
-      prove accepted.row.stores(fields)
-      prove if is_sent and not schema.columns.has(name) {
-        sends(accepted.row.overflow, name, column_type)
-      }
+      proof sent_field_is_added_or_counted(
+        before, schema, source, fields, accepted, name, column_type,
+      )
 
       spec was_late = was_late or (is_due and not schema.columns.has(name))
     }
   }
 
   proof_only(not was_late)
+}
+
+proof fn sent_field_is_added_or_counted(
+  before: Schema,
+  after: Schema,
+  source: Str,
+  fields: Record,
+  accepted: Accepted,
+  name: Str,
+  column_type: ColumnType,
+) {
+  require after.follows(before, source, fields, accepted) and accepted.suits(before.columns)
+  require after.has_counted(before, source, fields)
+
+  spec count = after.count(:column, source, name, column_type)
+  claim if sends(fields, name, column_type) and after.could_add(name) {
+    count == before.count(:column, source, name, column_type) + 1
+      and (count < after.policy.sightings or after.quota_left(source) == 0)
+      and unfamiliar_fields(accepted).has(name)
+  }
 }
 
 // If a lone source keeps sending a record of new fields, and has quota for them all, it's never
@@ -307,24 +358,34 @@ proof fn accepting_keeps_the_course(
 }
 
 // A column only widens once one source has really sent enough values that needed the wider type,
-// since the field has had its column. This too counts the accepted records.
+// since the field has had its column. This too counts the accepted records since the source was
+// last forgotten.
 pub fn no_column_widens_early(
   policy: Policy,
   columns: Columns,
   source: Str,
   name: Str,
   wider: ColumnType,
-  stream: [Arrival],
+  stream: [Step],
 ) -> ProofOnly<Bool> {
   claim if succeeds { result }
 
   var schema = Schema.new(policy, columns)
   spec var sent = 0
   spec var was_early = false
-  for arrival in stream {
+  for step in stream {
     // The schema never counts more than was sent, so it can't think that a widening is due early.
     invariant schema.count(:widening, source, name, wider) <= sent
     invariant not was_early
+
+    arrival = match step {
+      :arrive(next) => next
+      :forget(gone) => {
+        schema.forget_source(gone)
+        spec sent = if gone == source { 0 } else { sent }
+        continue
+      }
+    }
 
     spec before = schema
     if receive(edit schema, arrival) is some(accepted) and arrival.source == source {
@@ -356,13 +417,14 @@ proof fn only_a_needed_widening_is_made(
 }
 
 // The record that makes it that many widens the column, whatever quota its source has. The count
-// only lapses if the source sends `memory` other too-wide fields between two such values.
+// only lapses if the source sends `memory` other too-wide fields between two such values, or is
+// itself forgotten.
 pub fn no_column_widens_late(
   edit schema: Schema,
   source: Str,
   name: Str,
   wider: ColumnType,
-  stream: [Arrival],
+  stream: [Step],
 ) -> ProofOnly<Bool> {
   claim result
 
@@ -370,11 +432,20 @@ pub fn no_column_widens_late(
   spec var sent = 0
   spec var since = SpecSet<Text>()  // The too-wide fields that were sent since this one last was.
   spec var was_late = false
-  for arrival in stream {
+  for step in stream {
     invariant identical(schema.policy, policy)
     invariant schema.count(:widening, source, name, wider) >= sent
     invariant sent == 0 or since.has_all(schema.seen_since(:widening, source, name))
     invariant not was_late
+
+    arrival = match step {
+      :arrive(next) => next
+      :forget(gone) => {
+        schema.forget_source(gone)
+        spec sent = if gone == source { 0 } else { sent }
+        continue
+      }
+    }
 
     spec before = schema
     if receive(edit schema, arrival) is some(accepted) and arrival.source == source {
@@ -384,7 +455,7 @@ pub fn no_column_widens_late(
       // The schema noted just those fields, so any that pushed this one out were really sent.
       spec sighted = schema.sighted_in(:widening, accepted.row.overflow)
       proof sightings_match_reasons(before, schema, source, fields, accepted)
-      prove schema.ages(before, :widening, source, name, sighted)
+      proof accepting_ages(before, schema, :widening, source, name, accepted.row.overflow)
       proof subset_is_no_larger(
         before.seen_since(:widening, source, name).union(sighted),
         since.union(too_wide),
@@ -431,27 +502,45 @@ proof fn needed_widening_is_made_or_awaited(
 
 // However many names a source floods it with, a schema holds fewer than twice `memory` of them,
 // beyond one record's overflow. That goes for fields that need a column, and again for those that
-// need a wider one.
+// need a wider one. Once the source is forgotten, it holds none until the source sends again.
 pub fn a_flood_is_forgotten(
   policy: Policy,
   columns: Columns,
   source: Str,
-  stream: [Arrival],
+  stream: [Step],
 ) -> ProofOnly<Bool> {
   claim if succeeds { result }
 
   var schema = Schema.new(policy, columns)
   spec var widest = 0
-  for arrival in stream {
+  spec var is_gone = true  // It has had no record accepted since it was last forgotten, or at all.
+  for step in stream {
     invariant every goal: Goal { schema.recent_size(goal, source) < policy.memory }
     invariant every goal: Goal { schema.older_size(goal, source) < policy.memory + widest }
+    invariant not is_gone or schema.is_stranger(source)
+
+    arrival = match step {
+      :arrive(next) => next
+      :forget(gone) => {
+        schema.forget_source(gone)
+        spec widest = if gone == source { 0 } else { widest }
+        spec is_gone = is_gone or gone == source
+        continue
+      }
+    }
 
     if receive(edit schema, arrival) is some(accepted) and arrival.source == source {
       spec widest = max(widest, accepted.row.overflow.size)
+      spec is_gone = false
     }
   }
 
-  proof_only(every goal: Goal { schema.names_held(goal, source) < 2 * policy.memory + widest })
+  proof_only(
+    every goal: Goal {
+      held = schema.names_held(goal, source)
+      if is_gone { held == 0 } else { held < 2 * policy.memory + widest }
+    }
+  )
 }
 
 // The fields that were diverted for want of a column.
@@ -462,6 +551,19 @@ spec fn unfamiliar_fields(accepted: Accepted) -> SpecSet<Text> {
 
 spec fn too_wide_fields(accepted: Accepted) -> SpecSet<Text> {
   SpecSet.of(accepted.row.overflow.keys()).filter(name => accepted.reasons.get(name) == :too_wide)
+}
+
+proof fn accepting_ages(
+  before: Schema,
+  after: Schema,
+  goal: Goal,
+  source: Str,
+  name: Str,
+  overflow: Record,
+) {
+  require after.forgot_only_stale(before, source, overflow)
+
+  claim after.ages(before, goal, source, name, after.sighted_in(goal, overflow))
 }
 
 proof fn sightings_match_reasons(
@@ -497,6 +599,11 @@ fn Arrival.fields(self, policy: Policy) -> Record {
 
 fn receive(edit schema: Schema, arrival: Arrival) -> Accepted? {
   claim if result is none { identical(schema, old schema) }
+  claim schema.remembers_others_as(old schema, arrival.source)
+  claim every goal: Goal, other: Text, name: Text {
+    other == arrival.source
+      or identical(schema.seen_since(goal, other, name), (old schema).seen_since(goal, other, name))
+  }
 
   schema.accept_with(arrival.source, arrival.record, _ => {
     if arrival.save_fails { fail NotSaved {} }
