@@ -80,8 +80,9 @@ pub fn additions_stay_within_quota(
   spec quota = schema.policy.quotas.get(source) else schema.policy.quota
   spec var added = count_added_by(schema.columns, source)
   for step in stream {
-    invariant identical(schema.policy, old schema.policy)
     invariant added == count_added_by(schema.columns, source)
+
+    // Neither a record nor forgetting changes this sum.
     invariant added + schema.quota_left(source) == quota
 
     arrival = match step {
@@ -150,8 +151,12 @@ pub fn no_column_is_added_early(
       }
     }
 
+    spec before = schema
     if receive(edit schema, arrival) is some(accepted) and arrival.source == source {
       fields = arrival.fields(schema.policy)
+
+      // The count only rose if this record has the field.
+      proof only_a_sighting_is_counted(before, schema, :column, source, fields, name, column_type)
       spec sent += if sends(fields, name, column_type) { 1 } else { 0 }
       spec was_early =
         was_early or (accepted.changes.get(name) == :add(column_type) and sent < policy.sightings)
@@ -392,6 +397,9 @@ pub fn no_column_widens_early(
       fields = arrival.fields(schema.policy)
       spec is_sent = needs(fields, before.columns, name, wider)
       prove if needs(fields, schema.columns, name, wider) { is_sent }
+
+      // The count only rose if this record needs the wider type.
+      proof only_a_sighting_is_counted(before, schema, :widening, source, fields, name, wider)
       proof only_a_needed_widening_is_made(before, source, arrival.record, name, wider)
 
       spec sent += if is_sent { 1 } else { 0 }
@@ -433,9 +441,10 @@ pub fn no_column_widens_late(
   spec var since = SpecSet<Text>()  // The too-wide fields that were sent since this one last was.
   spec var was_late = false
   for step in stream {
-    invariant identical(schema.policy, policy)
     invariant schema.count(:widening, source, name, wider) >= sent
     invariant sent == 0 or since.has_all(schema.seen_since(:widening, source, name))
+
+    // The schema never counts less than was sent, so it can't miss a widening that's due.
     invariant not was_late
 
     arrival = match step {
@@ -551,6 +560,22 @@ spec fn unfamiliar_fields(accepted: Accepted) -> SpecSet<Text> {
 
 spec fn too_wide_fields(accepted: Accepted) -> SpecSet<Text> {
   SpecSet.of(accepted.row.overflow.keys()).filter(name => accepted.reasons.get(name) == :too_wide)
+}
+
+proof fn only_a_sighting_is_counted(
+  before: Schema,
+  after: Schema,
+  goal: Goal,
+  source: Str,
+  fields: Record,
+  name: Str,
+  column_type: ColumnType,
+) {
+  require after.has_counted(before, source, fields)
+
+  claim after.count(goal, source, name, column_type)
+    <= before.count(goal, source, name, column_type)
+      + if after.is_sighting(goal, fields, name, column_type) { 1 } else { 0 }
 }
 
 proof fn accepting_ages(
