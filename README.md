@@ -37,6 +37,7 @@ With a real database, call `accept_with`, as [demo/main.stet](demo/main.stet) do
 | `schema.accept(source, record)` | Returns the `changes` to make, the `row` to store, and the `reasons` for its overflow. Fails with `Rejected` if too much would overflow. |
 | `schema.accept_with(source, record, save)` | The same, but the schema changes only once your `save` has succeeded. A rejected record isn't passed to `save`. |
 | `schema.examine(source, record)` | Says where each field would go, and changes nothing. |
+| `schema.forget_source(source)` | Drops one source's sightings, and frees their memory. It can't fail, and your table needs no change. |
 | `schema.is_valid(row)` | Whether a stored row fits the schema, and none of its opened names is also a field. |
 | `schema.columns`, `quota_left(source)`, `sightings(source, name, type)` | Where things stand. Once a field has a column, its sightings are those toward widening it. |
 | `row.rebuild()`, `row.get(name)` | The original record, or one field or opened object by its full name. An opened object takes a pass over the row, so rebuild it if you need many. Load a row as `Row { cells, overflow, opened }`, with no cell for a NULL. `Value.parse(text)` reads what a `json` column holds. |
@@ -83,34 +84,60 @@ Otherwise it's one `json` value, as every list is, and nothing inside it is open
 
 A restart may change `depth` and `whole`. Old columns stay, and still count against their quotas.
 
+### Forgetting a source
+A source that goes quiet keeps its sightings, which can be megabytes. Forget it once it has gone for good, such as when its trial ends or its key is revoked. Don't do it on a timer to a source that still sends, or its rarer fields may never be seen often enough to get columns.
+
+```stet
+test "a forgotten source loses its sightings, and its column stays" {
+  var schema = Schema.new(Policy { sightings: 2, quota: 100 })
+  for event in [`{"page":"/"}`, `{"page":"/","ms":4}`] {
+    _ = schema.accept("trial", accrete.parse_record(event))
+  }
+
+  schema.forget_source("trial")
+  expect schema.sightings("trial", "ms", :int32) == 0
+  expect schema.columns.keys() == ["page"] and schema.quota_left("trial") == 99
+}
+```
+
+The name has to match exactly. Its sightings go, toward both new columns and wider ones, and start from zero if it ever sends again. Forgetting a source that has none does nothing, and forgetting takes no longer for there being many other sources.
+
+These stay:
+- **The columns that it added or widened,** with their names, types and order. Any source may use and widen them, and stored rows are still valid.
+- **The quota that it has used.** Its columns still name it in `added_by`, and count against it if it comes back. Otherwise it could add any number of columns by being forgotten in between.
+- **The policy,** including its entry in `quotas`, and all that's remembered of other sources.
+- **An empty place in the schema's index of sources,** about 150 bytes for each kind of sighting, which the next new source takes.
+
 ### What's up to you
 - **You must store `opened` with each row** once `depth` is above 0. Without it a row is still valid, but `{"a":{"b":1}}` comes back as `{"a.b":1}`. It's empty by default, so rows that were stored without opening anything load as before.
 - **Senders choose the field names.** Quote them in SQL, and map them to names of your own if your database folds case or cuts long names short.
 - **Take `source` from a sender's credentials.** Each new name gets a new quota, and its own memory.
-- **Limit a record's bytes, and how many sources there are.** A source that goes quiet keeps what it has. By default one source, even with no quota, can make a schema hold about 20,000 names of 256 bytes, and as many again of your int32 columns' names.
+- **Limit a record's bytes, and how many sources there are.** A source that goes quiet keeps what it has until you forget it. By default one source, even with no quota, can make a schema hold about 20,000 names of 256 bytes, and as many again of your int32 columns' names.
 - **Save each column's type and source** in the transaction that changes it. Pass them to `Schema.new` after a restart, or when you can't tell whether a save committed.
 - **Have one Schema for each table.** A copy grows by itself.
 
 ## What's proved
 A member of an opened object is a field in all of these, under its full name.
 
-- A row that's valid stays valid, whatever is accepted later. Each cell of a valid row has a column that holds its value, and none of its opened names is also a field.
+- A row that's valid stays valid, whatever is accepted or forgotten later. Each cell of a valid row has a column that holds its value, and none of its opened names is also a field.
 - A row has just the fields and the opened objects that the rules above give its record, and no two of them share a full name. `row.get` gives each field's value.
 - A row rebuilds the record that was passed in, with the same nesting, whatever its names are. Each field is back in its own object with its own value, and nothing is added. With `depth` 0, that's exactly the record.
 - A column only widens to a type that holds all of the old type's values, and a cell that's cast to it keeps its value.
 - A column only widens for a value that it can't hold, and is added or widened with the narrowest type that will do. `int64` counts as narrower than `float64`.
-- No source adds more columns than its quota, however it nests its fields, counting those that were passed to `Schema.new`, and none is told that it's over its quota before then.
+- No source adds more columns than its quota, however it nests its fields and however often it's forgotten, counting those that were passed to `Schema.new`, and none is told that it's over its quota before then.
 - A record is rejected if, and only if, more of its fields count toward `max_overflow` than that allows. It's never passed to `save`. Any other record is passed to `save` once, with the changes and the row that are returned.
 - A rejected record leaves the schema exactly as it was, including its sightings. So does a `save` that fails.
 - The returned changes are all that happened to the columns, and each returned cell has its column's type.
-- No column is added until its source has really sent the field `sightings` times, in accepted records, with values that the column's type holds.
-- The record that makes it that many leaves the field with a column, unless its name is too long or the source's quota is used up. The count can only start again if the source sends `memory` other unfamiliar fields between two sightings.
-- If a lone source keeps sending one record, of typed values under new names that fit `max_name`, and has quota for them all, it's never rejected. Every field has its column after `sightings` records, however small `memory` is.
-- No column widens until one source has really sent `sightings` values that need the wider type, in accepted records, since the field has had its column.
-- The record that makes it that many widens the column, whatever quota its source has. The count can only start again if the source sends `memory` other `too_wide` fields between two of those values.
+- No column is added until its source has really sent the field `sightings` times, in accepted records since it was last forgotten, with values that the column's type holds.
+- The record that makes it that many leaves the field with a column, unless its name is too long or the source's quota is used up. The count can only start again if the source sends `memory` other unfamiliar fields between two sightings, or is itself forgotten.
+- If a lone source keeps sending one record, of typed values under new names that fit `max_name`, and has quota for them all and isn't forgotten, it's never rejected. Every field has its column after `sightings` records, however small `memory` is.
+- No column widens until one source has really sent `sightings` values that need the wider type, in accepted records, since the field has had its column and the source was last forgotten.
+- The record that makes it that many widens the column, whatever quota its source has. The count can only start again if the source sends `memory` other `too_wide` fields between two of those values, or is itself forgotten.
 - No new column has a name longer than `max_name`, and a schema remembers no such field name, other than those of its columns.
 - No value goes to the overflow unless the reason given is true.
 - For each source, a schema holds the sightings of fewer than twice `memory` names, plus as many as that source's largest overflow had. Its sightings toward widening are only of columns' names, and have the same bound again.
+- Once a source is forgotten, the schema holds no sightings for it, of either kind, until it sends again. The columns, the policy, every source's quota and every other source's sightings are exactly as they were.
+- Forgetting a source that has had no record accepted since the schema began, or since it was last forgotten, changes nothing at all.
 - A restart from the same columns keeps every row valid and refills no quota, whatever `depth` and `whole` become. It can only be refused if the new policy lowers a quota.
 
 [proved.stet](proved.stet) has the laws about `save`, restarts and whole streams.
@@ -118,7 +145,7 @@ A member of an opened object is a field in all of these, under its full name.
 ### Where the proofs stop
 - They begin at a `Record` and end at what `save` is given. They don't cover JSON, or what your database does.
 - A nested value is JSON text. So reading an object's members, deciding that they can't be read, and writing them out as an object again are only tested. What happens to the members in between is proved.
-- A stream runs through one Schema, so a restart ends it, and the next starts with no sightings.
+- A stream is any mix of records and of sources being forgotten. It runs through one Schema, so a restart ends it, and the next starts with no sightings.
 - Those of `accept_with` are checked for a `save` that does nothing, one that may fail, and one that also records what it's given.
 
 ## What's only tested
@@ -128,8 +155,9 @@ A member of an opened object is a field in all of these, under its full name.
 - The order of a record's members and of `opened`, and what `row.get` gives for an opened object. Those are tried against a plain model, on trees whose names clash.
 - What's rebuilt from an odd row that no schema made, and that it doesn't crash. Each index and lookup in putting its members back is proved safe.
 - That an object of 100,000 members, or 100,000 small objects, is accepted and rebuilt. [test/flood.stet](test/flood.stet) does both in seconds.
+- That forgetting is quick among 100,000 sources, which test/flood.stet also tries. That the memory is really freed was measured by hand: 1,000 sources that each sent 5,000 names and were forgotten in turn took 4 MB at most.
 - That a field which got a cell gets one again if its record is resent, and still has that field.
-- Whole streams, against a plain model and a stand-in database. They have failed saves, restarts under new policies, sources with their own quotas, long names, widenings, opened objects, and memory that fills up.
+- Whole streams, against a plain model and a stand-in database. They have failed saves, restarts under new policies, forgotten sources, sources with their own quotas, long names, widenings, opened objects, and memory that fills up.
 
 ## What's checked at run time
 `Number.from_float` takes only finite numbers, a policy's numbers have to be in range, and a counter panics rather than overflow.
