@@ -112,47 +112,58 @@ These stay:
 - **You must store `opened` with each row** once `depth` is above 0. Without it a row is still valid, but `{"a":{"b":1}}` comes back as `{"a.b":1}`. It's empty by default, so rows that were stored without opening anything load as before.
 - **Senders choose the field names.** Quote them in SQL, and map them to names of your own if your database folds case or cuts long names short.
 - **Take `source` from a sender's credentials.** Each new name gets a new quota, and its own memory.
-- **Limit a record's bytes, and how many sources there are.** A source that goes quiet keeps what it has until you forget it. By default one source, even with no quota, can make a schema hold about 20,000 names of 256 bytes, and as many again of your int32 columns' names.
+- **Limit a record's bytes, and how many sources there are.** A source that goes quiet keeps what it has until you forget it. By default one source, even with no quota, can make a schema hold about 20,000 names of 256 bytes, and as many again of your int32 columns' names. The names in its widest record can be held on top of those.
 - **Save each column's type and source** in the transaction that changes it. Pass them to `Schema.new` after a restart, or when you can't tell whether a save committed.
 - **Have one Schema for each table.** A copy grows by itself.
 
 ## What's proved
 A member of an opened object is a field in all of these, under its full name.
 
-- A row that's valid stays valid, whatever is accepted or forgotten later. Each cell of a valid row has a column that holds its value, and none of its opened names is also a field.
+### Rows
+- An accepted row is valid, and a valid row stays valid, whatever is accepted or forgotten later. Each cell of a valid row has a column that holds its value, and none of its opened names is also a field.
 - A row has just the fields and the opened objects that the rules above give its record, and no two of them share a full name. `row.get` gives each field's value.
-- A row rebuilds the record that was passed in, with the same nesting, whatever its names are. Each field is back in its own object with its own value, and nothing is added. With `depth` 0, that's exactly the record.
-- A column only widens to a type that holds all of the old type's values, and a cell that's cast to it keeps its value.
-- A column only widens for a value that it can't hold, and is added or widened with the narrowest type that will do. `int64` counts as narrower than `float64`.
-- No source adds more columns than its quota, however it nests its fields and however often it's forgotten, counting those that were passed to `Schema.new`, and none is told that it's over its quota before then.
-- A record is rejected if, and only if, more of its fields count toward `max_overflow` than that allows. It's never passed to `save`. Any other record is passed to `save` once, with the changes and the row that are returned.
-- A rejected record leaves the schema exactly as it was, including its sightings. So does a `save` that fails.
-- The returned changes are all that happened to the columns, and each returned cell has its column's type.
-- No column is added until its source has really sent the field `sightings` times, in accepted records since it was last forgotten, with values that the column's type holds.
-- The record that makes it that many leaves the field with a column, unless its name is too long or the source's quota is used up. The count can only start again if the source sends `memory` other unfamiliar fields between two sightings, or is itself forgotten.
-- If a lone source keeps sending one record, of typed values under new names that fit `max_name`, and has quota for them all and isn't forgotten, it's never rejected. Every field has its column after `sightings` records, however small `memory` is.
-- No column widens until one source has really sent `sightings` values that need the wider type, in accepted records, since the field has had its column and the source was last forgotten.
-- The record that makes it that many widens the column, whatever quota its source has. The count can only start again if the source sends `memory` other `too_wide` fields between two of those values, or is itself forgotten.
-- No new column has a name longer than `max_name`, and a schema remembers no such field name, other than those of its columns.
+- A row rebuilds the record that was passed in, with the same nesting, whatever its names are. Each field is back in its own object with its own value, and nothing is added. Fields may come back in another order, even with `depth` 0.
 - No value goes to the overflow unless the reason given is true.
-- For each source, a schema holds the sightings of fewer than twice `memory` names, plus as many as that source's largest overflow had. Its sightings toward widening are only of columns' names, and have the same bound again.
-- Once a source is forgotten, the schema holds no sightings for it, of either kind, until it sends again. The columns, the policy, every source's quota and every other source's sightings are exactly as they were.
-- Forgetting a source that has had no record accepted since the schema began, or since it was last forgotten, changes nothing at all.
-- A restart from the same columns keeps every row valid and refills no quota, whatever `depth` and `whole` become. It can only be refused if the new policy lowers a quota.
 
-[proved.stet](proved.stet) has the laws about `save`, restarts and whole streams.
+### Adding and widening columns
+Only accepted records count as sightings. A source's counts start again when it's forgotten, and every source's do at a restart.
+
+- No column is added until one source has sent the field `sightings` times, with values that the column's type holds.
+- The field gets its column on that last sighting, unless its name is too long or the source's quota is used up. But the count may be lost if the source sends `memory` other unfamiliar fields between two sightings.
+- No column widens until one source has sent `sightings` values that need the wider type, since the field has had its column.
+- The column widens on that last sighting, whatever quota the source has. But the count may be lost if the source sends `memory` other `too_wide` fields between two sightings.
+- A new column gets the narrowest type that holds the latest value and has enough sightings. `int64` counts as narrower than `float64`.
+- A column only widens for a value that it can't hold, to the narrowest type that holds both that value and all of the old type's values. A cell that's cast to that type keeps its value.
+- A lone source that keeps sending one record is never rejected, if the names are new and fit `max_name`, a type holds each value, and it has quota for them all. Every field has its column after `sightings` records, however small `memory` is.
+
+### Quotas and restarts
+- No source adds more columns than its quota, however it nests its fields and however often it's forgotten. Its columns that were passed to `Schema.new` count too. No field is `over_quota` until the quota is used up.
+- A restart from the same columns keeps every row valid and refills no quota, whatever `depth` and `whole` become. It can only be refused if the new policy lowers a source's quota. Taking a source out of `quotas` can do that, even if it has been forgotten.
+
+### Rejecting and saving
+- A record is rejected if, and only if, more of its fields count toward `max_overflow` than that allows. A rejected record is never passed to `save`. Any other is passed to `save` once, with the changes and the row that are returned.
+- A rejected record leaves the schema exactly as it was, including its sightings. So does a `save` that fails.
+- The returned changes are the only ones to the columns' names, types and sources, and each returned cell has its column's type.
+
+### Memory and forgetting
+- No new column has a name longer than `max_name`, and a schema remembers no such field name, other than those of its columns.
+- For each source, a schema holds fewer unfamiliar names than twice `memory` plus the number of fields in that source's largest overflow. Its `too_wide` names have the same bound again, and are all names of columns.
+- Once a source is forgotten, the schema holds no sightings for it, toward new columns or wider ones, until it sends again. The columns, the policy, every source's quota and every other source's sightings are exactly as they were.
+- Forgetting a source changes nothing at all if it has had no record accepted since the schema began, or since it was last forgotten.
+
+[proved.stet](proved.stet) has the laws about `save`, restarts, and any mix of records and forgotten sources.
 
 ### Where the proofs stop
-- They begin at a `Record` and end at what `save` is given. They don't cover JSON, or what your database does.
+- They begin at a `Record` and end at what `save` is given. They don't cover reading or writing JSON, or what your database does. So it's only tested that no number is rounded as it's read, and that a row is the same once it's written as JSON and loaded again.
 - A nested value is JSON text. So reading an object's members, deciding that they can't be read, and writing them out as an object again are only tested. What happens to the members in between is proved.
-- A stream is any mix of records and of sources being forgotten. It runs through one Schema, so a restart ends it, and the next starts with no sightings.
-- Those of `accept_with` are checked for a `save` that does nothing, one that may fail, and one that also records what it's given.
+- `accept_with` is proved with three stand-ins for your `save`: one that does nothing, one that may fail, and one that also records what it's given.
 
 ## What's only tested
 - That the earliest fields in a record get the last of a quota.
 - The numbers that `Rejected` gives.
 - Reading and writing JSON, its numbers and `opened`, and that a `json` cell loads back at any depth.
-- The order of a record's members and of `opened`, and what `row.get` gives for an opened object. Those are tried against a plain model, on trees whose names clash.
+- That columns stay in the order that they were added, as records are accepted.
+- That an opened object's members take its place in the record's order, the order of `opened`, and what `row.get` gives for an opened object. Those are tried against a plain model, on trees whose names clash.
 - What's rebuilt from an odd row that no schema made, and that it doesn't crash. Each index and lookup in putting its members back is proved safe.
 - That an object of 100,000 members, or 100,000 small objects, is accepted and rebuilt. [test/flood.stet](test/flood.stet) does both in seconds.
 - That forgetting is quick among 100,000 sources, which test/flood.stet also tries. That the memory is really freed was measured by hand: 1,000 sources that each sent 5,000 names and were forgotten in turn took 4 MB at most.
