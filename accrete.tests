@@ -7,7 +7,7 @@ fn with_column(name: Str, column_type: ColumnType) -> Schema {
 fn send(edit live: Schema, text: Str, source: Str = "web") -> Accepted {
   sent = parse_record(text)
   accepted = live.accept(source, sent)
-  expect accepted.row.rebuild() == sent
+  expect live.is_valid(accepted.row) and accepted.row.rebuild() == sent
   accepted
 }
 
@@ -318,6 +318,40 @@ test "spare quota doesn't excuse a null or a conflict" {
   expect send(edit live, `{"n":"one","note":null,"new":1}`) fails Rejected {
     overflow: 2,
     max_overflow: 1,
+  }
+}
+
+test "an untyped field that has a column never counts toward max_overflow" {
+  columns: Columns =
+    Map.of_pairs([("t", Column { column_type: :float64 }), ("u", Column { column_type: :text })])
+
+  var live = Schema.new(Policy { sightings: 3, quota: 0, max_overflow: 0 }, columns)
+  for text in [`{"t":null,"u":null}`, `{"t":0.10000000000000001}`] {
+    accepted = send(edit live, text)
+    expect encode_record(accepted.row.overflow) == text
+    expect accepted.reasons == Map.of(parse_record(text).keys(), name => (name, Reason.untyped))
+  }
+
+  for text in [`{"t":"x","u":null}`, `{"t":null,"v":null}`] {
+    expect send(edit live, text) fails Rejected { overflow: 1, max_overflow: 0 }
+  }
+}
+
+test "an untyped field with no column shares the spare quota, if its name fits" {
+  var live = Schema.new(Policy { sightings: 3, quota: 2, max_overflow: 0, max_name: 4 })
+  usual = `{"a":null,"b":1}`
+  expect send(edit live, usual).reasons.values() == [:untyped, :unfamiliar]
+  expect ColumnType.all.all(each => live.sightings("web", "a", each) == 0)
+
+  for text in [`{"a":null,"b":1,"c":null}`, `{"vwxyz":null}`] {
+    expect send(edit live, text) fails Rejected { overflow: 1, max_overflow: 0 }
+  }
+
+  expect send(edit live, usual).changes.is_empty()
+  expect send(edit live, usual).changes == Map.of_pairs([("b", :add(:int32))])
+  expect send(edit live, `{"a":null,"b":null,"c":null}`) fails Rejected {
+    overflow: 1,
+    max_overflow: 0,
   }
 }
 
