@@ -43,6 +43,17 @@ pub fn rejected_records_are_never_saved(
   (:accepted(accepted), given)
 }
 
+// A sender that keeps to the table's columns loses no record, whatever the policy's limits are.
+pub fn a_record_that_fits_gets_in(edit schema: Schema, source: Str, record: Record) {
+  proved require every name, value in fields_of(schema.policy, record) {
+    schema.columns.get(name) is some(column) and (value is :null or column.column_type.holds(value))
+  }
+
+  claim succeeds
+
+  _ = schema.accept(source, record)
+}
+
 // Whatever follows a record, its row is still valid and still rebuilds it.
 pub fn rows_outlast_growth(edit schema: Schema, first: Arrival, later: [Step]) -> Row? {
   claim if result is some(row) { schema.is_valid(row) }

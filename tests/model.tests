@@ -180,9 +180,12 @@ fn Model.quota_left(self, source: Source) -> Int {
 // Call this once the record's columns have been added.
 fn Model.counted_overflow(self, source: Source, outcome: Outcome) -> Size {
   var counted = 0, spare_quota = @quota_left(source)
-  for _, reason in outcome.reasons {
-    if reason == :too_wide { continue }
-    if reason == :unfamiliar and spare_quota > 0 { spare_quota -= 1 } else { counted += 1 }
+  for name, reason in outcome.reasons {
+    if reason == :too_wide or (reason == :untyped and @columns.has(name)) { continue }
+
+    name_fits = name.size <= (@limits.max_name else 256)
+    has_allowance = reason == :unfamiliar or (reason == :untyped and name_fits)
+    if has_allowance and spare_quota > 0 { spare_quota -= 1 } else { counted += 1 }
   }
 
   counted
