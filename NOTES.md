@@ -17,17 +17,18 @@
 11. A row stays valid and rebuilds the same record, whatever `depth` and `whole` become later.
 12. Forgetting one source changes nothing of where any other source stands.
 13. No sighting from before a source was forgotten ever counts again.
+14. A record is never rejected if all of its fields have columns, and each value is null or fits its column.
 
 In all of these notes, a member of an opened object is a field, under its full name. The opened object itself isn't one.
 
 ## Other rules
-- A record is rejected if, and only if, more of its fields count toward `max_overflow` than that allows. `too_wide` fields never count. Nor do `unfamiliar` ones, up to as many as the source would have quota left after the record's own new columns. The rest of the overflow does. A rejected record isn't a sighting.
+- A record is rejected if, and only if, more of its fields count toward `max_overflow` than that allows. `too_wide` fields never count, and nor do `untyped` ones that have a column. `unfamiliar` fields share an allowance with the `untyped` ones that have no column and whose names fit `max_name`. Together they don't count, up to as many as the source would have quota left after the record's own new columns. The rest of the overflow does. A rejected record isn't a sighting.
 - Sightings are each source's own. `too_wide` and unfamiliar fields each have their own `memory`.
 - An object is opened if, and only if, it's within `depth` levels, it has a member, its full name isn't in `whole` and has fewer bytes than `max_name`, nothing beside it has a name that begins with its own name and a dot, and each member's value can be read by itself. Any other object, and every list, is one value of one field.
 - A loaded row is rebuilt whatever its `opened` says. The order of those names, and any repeats, make no difference. One with no members is rebuilt as `{}`. One that's also a field makes the row invalid, and is read as that field, so that no value is lost.
 - `row.get` doesn't look inside an object that wasn't opened.
 - A rebuilt record has the same names and values, but not always the same order of fields or members, or the same spelling of a number: 3.0 comes back as 3. Negative zero keeps its sign.
-- A null always goes to the overflow, so that it differs from a field that wasn't sent. So does a number that neither an int64 nor a float64 holds. Neither counts as a sighting, and both count toward `max_overflow`.
+- A null always goes to the overflow, so that it differs from a field that wasn't sent. So does a number that neither an int64 nor a float64 holds. Both are `untyped`, and neither is a sighting.
 - A float64 holds a decimal if it prints as that decimal. So it holds 0.1, but not 0.10000000000000001. It holds an integer in the int64 range only if it equals it exactly. It doesn't hold -9223372036854776000, since the float that prints so stands for the smallest int64.
 - A new column gets the narrowest type that holds the current value and has enough sightings. The earlier values stay in their rows' overflow.
 - If a record has more fields ready than its source has quota left, the earliest in the record get the columns.

@@ -48,7 +48,7 @@ With a real database, call `accept_with`, as [demo/main.stet](demo/main.stet) do
 |-|-|
 | `sightings` | How many times one source has to send a field, with values that one type holds, to add its column. It takes as many values that need the same wider type to widen it. |
 | `quota`, `quotas` | How many columns each source may add, and the exceptions by source. |
-| `max_overflow` | The most fields that a record may put in the overflow. There's no limit by default. `unfamiliar` fields don't count, up to as many as the source would have quota left after the record's own new columns, and `too_wide` ones never do. `Rejected` says how many fields did count. |
+| `max_overflow` | The most fields that a record may put in the overflow. There's no limit by default. `too_wide` fields never count, and nor does an `untyped` one, such as a null, that has a column. `unfamiliar` fields share an allowance with the other `untyped` ones whose names fit `max_name`: together they don't count, up to as many as the source would have quota left after the record's own new columns. `Rejected` says how many fields did count. |
 | `memory` | A field's sightings may be forgotten once its source has sent this many other unfamiliar fields since the last one. Those toward a widening are kept apart, and may be forgotten after this many other `too_wide` fields. It's 10,000 by default. |
 | `max_name` | The most bytes of UTF-8 in the name of a new column. It's 256 by default. A field with a longer name and no column goes to the overflow as `long_name`, and nothing of its name is kept. |
 | `depth` | How many levels of objects are opened, from 0 to 16. It's 0 by default. |
@@ -142,6 +142,7 @@ Only accepted records count as sightings. A source's counts start again when it'
 
 ### Rejecting and saving
 - A record is rejected if, and only if, more of its fields count toward `max_overflow` than that allows. A rejected record is never passed to `save`. Any other is passed to `save` once, with the changes and the row that are returned.
+- A record is never rejected if all of its fields have columns, and each value is null or fits its column.
 - A rejected record leaves the schema exactly as it was, including its sightings. So does a `save` that fails.
 - The returned changes are the only ones to the columns' names, types and sources, and each returned cell has its column's type.
 

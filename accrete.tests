@@ -75,8 +75,8 @@ test "what was sent before a field had its column doesn't help to widen it" {
 }
 
 test "a value in a rejected record doesn't help to widen a column" {
-  var live = with_int32_columns(Policy { sightings: 2, quota: 5, max_overflow: 0 }, ["n"])
-  expect send(edit live, `{"n":0.5,"note":null}`) fails Rejected { overflow: 1, max_overflow: 0 }
+  var live = with_int32_columns(Policy { sightings: 2, quota: 5, max_overflow: 0 }, ["n", "m"])
+  expect send(edit live, `{"n":0.5,"m":"one"}`) fails Rejected { overflow: 1, max_overflow: 0 }
   expect send(edit live, `{"n":0.5}`).reasons["n"] == :too_wide
 }
 
@@ -312,8 +312,8 @@ test "a record's own new columns leave less quota for its unfamiliar fields" {
   expect accepted.changes["a"] == :add(:int32) and accepted.reasons["b"] == :unfamiliar
 }
 
-test "spare quota doesn't excuse a null or a conflict" {
-  var live = Schema.new(Policy { sightings: 2, quota: 10, max_overflow: 1 })
+test "spare quota doesn't excuse a conflict, or a null with a long name" {
+  var live = Schema.new(Policy { sightings: 2, quota: 10, max_overflow: 1, max_name: 3 })
   for _ in 0..2 { _ = send(edit live, `{"n":1}`) }
   expect send(edit live, `{"n":"one","note":null,"new":1}`) fails Rejected {
     overflow: 2,

@@ -14,9 +14,9 @@ pub data Policy {
   // The sources that have a quota of their own, in place of `quota`.
   quotas: Map<Text, Size> = Map(),
 
-  // A record is rejected if more of its fields than this would go to the overflow. Unfamiliar
-  // fields don't count, up to as many as the source would have quota left after the record. Nor do
-  // those that are too wide.
+  // A record is rejected if more of its fields than this would go to the overflow. One that has a
+  // column only counts if it's a conflict. Unfamiliar ones, and other untyped ones whose names fit,
+  // together don't count, up to as many as the source would have quota left after the record.
   max_overflow: Size? = none,
 
   // A field's sightings may be forgotten once its source has sent this many other unfamiliar fields

@@ -193,9 +193,9 @@ pub fn Schema.accept_with<E>(
   claim if succeeds { @stays_bounded(old self, source, result.row.overflow) }
 
   accepted = @examine(source, record)
-  overflow = @counted_overflow(source, accepted)
-  if @policy.max_overflow is some(max_overflow) and overflow > max_overflow {
-    fail Rejected { overflow, max_overflow }
+  if @policy.max_overflow is some(max_overflow) {
+    overflow = @counted_overflow(source, accepted)
+    if overflow > max_overflow { fail Rejected { overflow, max_overflow } }
   }
 
   save(accepted)
@@ -223,15 +223,25 @@ pub fn Schema.forget_source(edit self, source: Str) {
 
 // How many of a record's fields count toward `max_overflow`. Those that are on their way to a
 // column, or a wider one, don't. Otherwise a record with enough of them would be rejected forever.
+// An untyped one is spared too, if it has a column or could be given one, since nulls are ordinary.
 fn Schema.counted_overflow(self, source: Str, accepted: Accepted) -> Size {
   proved require additions(accepted.changes) <= @quota_left(source)
 
   claim result == @excess(source, accepted)
 
   spare_quota = @quota_left(source) - accepted.changes.count((_, change) => change is :add(_))
-  unfamiliar = accepted.reasons.count((_, reason) => reason == :unfamiliar)
-  too_wide = accepted.reasons.count((_, reason) => reason == :too_wide)
-  accepted.reasons.size - too_wide - min(unfamiliar, spare_quota)
+  var counted = 0, waiting = 0
+  for name, reason in accepted.reasons {
+    match reason {
+      :too_wide => {}
+      :untyped if @columns.has(name) => {}
+      :untyped if name.size <= @policy.max_name => waiting += 1
+      :unfamiliar => waiting += 1
+      :untyped | :conflict | :over_quota | :long_name => counted += 1
+    }
+  }
+
+  counted + max(waiting - spare_quota, 0)
 }
 
 // Says where each field would go, without changing anything. It ignores `max_overflow`, so it can

@@ -6,13 +6,22 @@ pub spec fn Schema.rejects(self, source: Str, record: Record) -> Bool {
   @policy.max_overflow is some(limit) and @excess(source, @examine(source, record)) > limit
 }
 
-// The fields that count toward `max_overflow`. Unfamiliar ones only do beyond the quota that would
-// be left.
+// The fields that count toward `max_overflow`. Those that share the allowance only do beyond the
+// quota that would be left.
 pub spec fn Schema.excess(self, source: Str, accepted: Accepted) -> Int {
-  reasons = accepted.reasons.values()
   spare_quota = @quota_left(source) - additions(accepted.changes)
-  reasons.count(reason => reason is :untyped | :conflict | :over_quota | :long_name)
-    + max(reasons.count(reason => reason == :unfamiliar) - spare_quota, 0)
+  reasons = accepted.reasons.entry_list()
+  reasons.count(each => @always_counts(each.key, each.value))
+    + max(reasons.count(each => @shares_allowance(each.key, each.value)) - spare_quota, 0)
+}
+
+spec fn Schema.always_counts(self, name: Str, reason: Reason) -> Bool {
+  reason is :conflict | :over_quota | :long_name
+    or (reason == :untyped and not @columns.has(name) and name.size > @policy.max_name)
+}
+
+spec fn Schema.shares_allowance(self, name: Str, reason: Reason) -> Bool {
+  reason == :unfamiliar or (reason == :untyped and @could_add(name))
 }
 
 // This schema is what `before` became by accepting the record, and `accepted` says all that
