@@ -14,6 +14,9 @@ pub data Policy {
   // The sources that have a quota of their own, in place of `quota`.
   quotas: Map<Text, Size> = Map(),
 
+  // The most columns that the table has room for, including those that the caller declared.
+  max_columns: Size? = none,
+
   // A record is rejected if more of its fields than this would go to the overflow. One that has a
   // column only counts if it's a conflict. Unfamiliar ones, and other untyped ones whose names fit,
   // together don't count, up to as many as the source would have quota left after the record.

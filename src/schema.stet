@@ -56,6 +56,7 @@ pub type Reason =
   | over_quota  // The field would get a column, but the source has used up its quota.
   | too_wide    // The source hasn't needed a wider column often enough yet.
   | long_name   // The field has no column, and its name is too long for a new one.
+  | table_full  // The field would get a column, and its source has quota, but there's no room.
 
 type Placement = cell(Cell) | overflow(Reason)
 
@@ -237,7 +238,7 @@ fn Schema.counted_overflow(self, source: Str, accepted: Accepted) -> Size {
       :untyped if @columns.has(name) => {}
       :untyped if name.size <= @policy.max_name => waiting += 1
       :unfamiliar => waiting += 1
-      :untyped | :conflict | :over_quota | :long_name => counted += 1
+      :untyped | :conflict | :over_quota | :long_name | :table_full => counted += 1
     }
   }
 

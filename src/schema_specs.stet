@@ -305,6 +305,7 @@ spec fn Schema.is_reason(
     :long_name => not @columns.has(name)
       and name.size > @policy.max_name
       and any each: ColumnType { each.holds(value) }
+    :table_full => false
   }
 }
 
