@@ -39,6 +39,11 @@ pub data Policy {
 
 pub fn Policy.quota_of(self, source: Str) -> Size { @quotas.get(source) else @quota }
 
+// Whether a table may have this many columns.
+pub spec fn Policy.has_room_for(self, columns: Int) -> Bool {
+  if @max_columns is some(most) { columns <= most } else { true }
+}
+
 internal fn Policy.may_open(self, full_name: Str) -> Bool {
   full_name.size < @max_name and not @whole.has(full_name)
 }

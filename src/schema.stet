@@ -36,6 +36,9 @@ pub type Schema {
     if @remembers(:widening, source, name) { @columns.has(name) }
   }
   claim every method {
+    @columns.size == (old @columns).size or @policy.has_room_for(@columns.size)
+  }
+  claim every method {
     every row: Row {
       if (old self).is_valid(row) { @is_valid(row) }
     }
@@ -252,6 +255,7 @@ pub fn Schema.examine(self, source: Str, record: Record) -> Accepted {
 
   claim result.row.stores(fields) and result.suits(@columns)
   claim additions(result.changes) <= @quota_left(source)
+  claim @can_take(result.changes)
   claim @justifies(source, result)
   claim @is_minimal(source, fields, result)
   claim result.row.is_from(Object.of(@policy, record))

@@ -24,6 +24,11 @@ spec fn Schema.shares_allowance(self, name: Str, reason: Reason) -> Bool {
   reason == :unfamiliar or (reason == :untyped and @could_add(name))
 }
 
+// No column is added that takes the table past `max_columns`.
+pub spec fn Schema.can_take(self, changes: Map<Text, Change>) -> Bool {
+  additions(changes) == 0 or @policy.has_room_for(@columns.size + additions(changes))
+}
+
 // This schema is what `before` became by accepting the record, and `accepted` says all that
 // changed.
 pub spec fn Schema.follows(

@@ -27,6 +27,7 @@ type Name = a | b | c | d | e | f | gg | hhh | a_dot_x
 type Few = Int where 0 <= it <= 3
 type Levels = Int where 0 <= it <= 1  // src/opening.tests has deeper objects.
 type Several = Int where 1 <= it <= 4
+type Places = Int where 0 <= it <= 9
 data Arrival { source: Source, fields: Map<Name, Sample>, save_fails: Bool }
 data Outcome { changes: Map<Text, Change> = Map(), reasons: Map<Text, Reason> = Map() }
 data NotSaved {}
@@ -37,6 +38,7 @@ data Limits {
   sightings: Several,
   quota: Few,
   quotas: Map<Source, Few>,
+  max_columns: Places?,
   max_overflow: Few?,
   memory: Several?,
   max_name: Several?,
@@ -51,6 +53,7 @@ fn Limits.policy(self) -> Policy {
   for source, quota in @quotas { policy.quotas[source.name] = quota }
   if @memory is some(memory) { policy.memory = memory }
   if @max_name is some(max_name) { policy.max_name = max_name }
+  policy.max_columns = @max_columns
   policy.depth = @depth
   policy.whole = Set.of(@whole.map(name => name.text()))
   policy
@@ -150,6 +153,8 @@ fn Model.accept(edit self, arrival: Arrival) -> Outcome {
         outcome.reasons[name] = :unfamiliar
       } else if @quota_left(arrival.source) == 0 {
         outcome.reasons[name] = :over_quota
+      } else if @limits.max_columns is some(most) and @columns.size >= most {
+        outcome.reasons[name] = :table_full
       } else {
         @columns[name] = due[0]
         @adders.push(arrival.source)
@@ -184,7 +189,7 @@ fn Model.counted_overflow(self, source: Source, outcome: Outcome) -> Size {
     if reason == :too_wide or (reason == :untyped and @columns.has(name)) { continue }
 
     name_fits = name.size <= (@limits.max_name else 256)
-    has_allowance = reason == :unfamiliar or (reason == :untyped and name_fits)
+    has_allowance = reason is :unfamiliar | :table_full or (reason == :untyped and name_fits)
     if has_allowance and spare_quota > 0 { spare_quota -= 1 } else { counted += 1 }
   }
 
@@ -259,6 +264,7 @@ type Event =
   | widening
   | earned_widening
   | own_quota_used_up
+  | table_full
   | forgetting
   | forgetting_too_wide
   | restart
@@ -299,6 +305,10 @@ fn Run.arrive(edit self, arrival: Arrival) {
     expect @schema.accept_with(source, record, _ => fail NotSaved {}) fails NotSaved {}
   } else {
     expect @schema.accept_with(source, record, each => @database.save(source, each)) == examined
+    if @model.limits.max_columns is some(most) {
+      expect @database.columns.size <= max(most, @model.columns.size)
+    }
+
     @rows.push(examined.row)
     @model = next
     if @model.limits.max_overflow is some(limit) and outcome.reasons.size > limit {
@@ -306,6 +316,7 @@ fn Run.arrive(edit self, arrival: Arrival) {
     }
 
     if outcome.reasons.values().has(:long_name) { @reached.add(:long_name) }
+    if outcome.reasons.values().has(:table_full) { @reached.add(:table_full) }
     if outcome.reasons.values().has(:too_wide) { @reached.add(:too_wide) }
     if outcome.changes.any((_, change) => change is :widen(_)) {
       @reached.add(:widening)
@@ -444,6 +455,7 @@ fn random_limits(edit rng: random.Rng) -> Limits {
     sightings: 1 + rng.below(4),
     quota: 1 + rng.below(3),
     quotas: Map.of(Source.all.filter(_ => rng.below(2) == 0), source => (source, rng.below(4))),
+    max_columns: if rng.below(4) == 0 { rng.below(10) } else { none },
     max_overflow: if rng.below(3) > 0 { 3 } else { none },
     memory: if rng.below(3) > 0 { 1 + rng.below(4) } else { none },
     max_name: if rng.below(3) > 0 { 1 + rng.below(3) } else { none },
