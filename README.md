@@ -48,7 +48,8 @@ With a real database, call `accept_with`, as [demo/main.stet](demo/main.stet) do
 |-|-|
 | `sightings` | How many times one source has to send a field, with values that one type holds, to add its column. It takes as many values that need the same wider type to widen it. |
 | `quota`, `quotas` | How many columns each source may add, and the exceptions by source. |
-| `max_overflow` | The most fields that a record may put in the overflow. There's no limit by default. `too_wide` fields never count, and nor does an `untyped` one, such as a null, that has a column. `unfamiliar` fields share an allowance with the other `untyped` ones whose names fit `max_name`: together they don't count, up to as many as the source would have quota left after the record's own new columns. `Rejected` says how many fields did count. |
+| `max_columns` | The most columns that your table may have, including those that you declared. It may be 0, and there's no limit by default. A field that would get a column, but finds no room, goes to the overflow as `table_full`, or as `over_quota` if its source's quota is used up too. It's still a sighting, and costs no quota. A full table's columns are used and widened as ever. A schema may start with more columns than this, and then adds none. |
+| `max_overflow` | The most fields that a record may put in the overflow. There's no limit by default. `too_wide` fields never count, and nor does an `untyped` one, such as a null, that has a column. `unfamiliar` and `table_full` fields share an allowance with the other `untyped` ones whose names fit `max_name`: together they don't count, up to as many as the source would have quota left after the record's own new columns. `Rejected` says how many fields did count. |
 | `memory` | A field's sightings may be forgotten once its source has sent this many other unfamiliar fields since the last one. Those toward a widening are kept apart, and may be forgotten after this many other `too_wide` fields. It's 10,000 by default. |
 | `max_name` | The most bytes of UTF-8 in the name of a new column. It's 256 by default. A field with a longer name and no column goes to the overflow as `long_name`, and nothing of its name is kept. |
 | `depth` | How many levels of objects are opened, from 0 to 16. It's 0 by default. |
@@ -110,6 +111,7 @@ These stay:
 
 ### What's up to you
 - **You must store `opened` with each row** once `depth` is above 0. Without it a row is still valid, but `{"a":{"b":1}}` comes back as `{"a.b":1}`. It's empty by default, so rows that were stored without opening anything load as before.
+- **Set `max_columns` to what your database allows,** less any columns that you don't pass to `Schema.new`, such as the overflow's. Otherwise, once the table is full, each record that asks for a column fails to save.
 - **Senders choose the field names.** Quote them in SQL, and map them to names of your own if your database folds case or cuts long names short.
 - **Take `source` from a sender's credentials.** Each new name gets a new quota, and its own memory.
 - **Limit a record's bytes, and how many sources there are.** A source that goes quiet keeps what it has until you forget it. By default one source, even with no quota, can make a schema hold about 20,000 names of 256 bytes, and as many again of your int32 columns' names. The names in its widest record can be held on top of those.

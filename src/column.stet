@@ -25,6 +25,7 @@ internal fn apply(edit columns: Columns, source: Str, changes: Map<Text, Change>
   proved require can_apply(columns, changes)
 
   claim is_changed_by(old columns, columns, source, changes) and result == additions(changes)
+  claim columns.size == (old columns).size + result
   claim every other: Text {
     count_added_by(columns, other)
       == count_added_by(old columns, other) + if other == source { result } else { 0 }
@@ -40,6 +41,7 @@ internal fn apply(edit columns: Columns, source: Str, changes: Map<Text, Change>
       }
     }
 
+    invariant columns.size == (old columns).size + added
     invariant added
       == changes.values()[..changes.size - _rest.size()].count(each => each is :add(_))
     invariant every other: Text {

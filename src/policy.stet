@@ -18,8 +18,9 @@ pub data Policy {
   max_columns: Size? = none,
 
   // A record is rejected if more of its fields than this would go to the overflow. One that has a
-  // column only counts if it's a conflict. Unfamiliar ones, and other untyped ones whose names fit,
-  // together don't count, up to as many as the source would have quota left after the record.
+  // column only counts if it's a conflict. Of the others, those that are unfamiliar, find the table
+  // full, or are untyped with a name that fits, together don't count, up to as many as the source
+  // would have quota left after the record.
   max_overflow: Size? = none,
 
   // A field's sightings may be forgotten once its source has sent this many other unfamiliar fields

@@ -5,7 +5,8 @@ import ./number { Number }
 
 must only panic explicitly
 
-// A record's fields, by name. Their order only decides which get the last of a quota.
+// A record's fields, by name. Where there isn't quota or room for them all, the earliest come
+// first.
 pub type Record = Map<Text, Value>
 
 pub type Value = null | bool(Bool) | number(Number) | text(Text) | nested(Nested)

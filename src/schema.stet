@@ -225,9 +225,9 @@ pub fn Schema.forget_source(edit self, source: Str) {
   @seen_too_wide.swap_remove(source)
 }
 
-// How many of a record's fields count toward `max_overflow`. Those that are on their way to a
-// column, or a wider one, don't. Otherwise a record with enough of them would be rejected forever.
-// An untyped one is spared too, if it has a column or could be given one, since nulls are ordinary.
+// How many of a record's fields count toward `max_overflow`. Those that are waiting for a column,
+// or a wider one, don't. Otherwise a record with enough of them would be rejected forever. An
+// untyped one is spared too, if it has a column or could be given one, since nulls are ordinary.
 fn Schema.counted_overflow(self, source: Str, accepted: Accepted) -> Size {
   proved require additions(accepted.changes) <= @quota_left(source)
 
@@ -240,8 +240,8 @@ fn Schema.counted_overflow(self, source: Str, accepted: Accepted) -> Size {
       :too_wide => {}
       :untyped if @columns.has(name) => {}
       :untyped if name.size <= @policy.max_name => waiting += 1
-      :unfamiliar => waiting += 1
-      :untyped | :conflict | :over_quota | :long_name | :table_full => counted += 1
+      :unfamiliar | :table_full => waiting += 1
+      :untyped | :conflict | :over_quota | :long_name => counted += 1
     }
   }
 
@@ -275,24 +275,32 @@ pub fn Schema.examine(self, source: Str, record: Record) -> Accepted {
 fn Schema.place_all(self, source: Str, fields: Record) -> Accepted {
   claim result.row.stores(fields) and result.suits(@columns)
   claim additions(result.changes) <= @quota_left(source)
+  claim @can_take(result.changes)
   claim @justifies(source, result)
   claim @is_minimal(source, fields, result)
   claim result.row.opened.is_empty()
 
-  var accepted = Accepted {}, quota_left = @quota_left(source)
+  var accepted = Accepted {}, quota_left = @quota_left(source), table_size = @columns.size
   for name, value in fields {
     invariant accepted.suits(@columns)
     invariant @justifies(source, accepted)
     invariant @is_minimal(source, fields, accepted)
     invariant quota_left + additions(accepted.changes) == @quota_left(source)
+    invariant table_size == @columns.size + additions(accepted.changes)
+    invariant @can_take(accepted.changes)
     invariant every other: Text {
       identical(accepted.row.field(other), if _rest.has(other) { none } else { fields.get(other) })
     }
 
-    match @place(source, name, value, has_quota: quota_left > 0) {
+    is_full = @policy.max_columns is some(max_columns) and table_size >= max_columns
+    match @place(source, name, value, has_quota: quota_left > 0, has_room: not is_full) {
       :cell(cell) => {
         if change_to(@columns, name, cell.column_type()) is some(change) {
-          if change is :add(_) { quota_left -= 1 }
+          if change is :add(_) {
+            quota_left -= 1
+            table_size += 1
+          }
+
           accepted.changes[name] = change
         }
 
@@ -308,13 +316,20 @@ fn Schema.place_all(self, source: Str, fields: Record) -> Accepted {
   accepted
 }
 
-fn Schema.place(self, source: Str, name: Str, value: Value, has_quota: Bool) -> Placement {
+fn Schema.place(
+  self,
+  source: Str,
+  name: Str,
+  value: Value,
+  has_quota: Bool,
+  has_room: Bool,
+) -> Placement {
   claim if result is :cell(cell) { identical(cell.value(), value) }
   claim if result is :cell(cell) {
     if @columns.get(name) is some(column) {
       column.column_type.fits_in(cell.column_type())
     } else {
-      has_quota and name.size <= @policy.max_name
+      has_quota and has_room and name.size <= @policy.max_name
     }
   }
 
@@ -323,7 +338,9 @@ fn Schema.place(self, source: Str, name: Str, value: Value, has_quota: Bool) -> 
   }
 
   claim if result is :cell(cell) { @is_narrowest(source, name, value, cell.column_type()) }
-  claim if result is :overflow(reason) { @is_reason(source, name, value, reason, has_quota) }
+  claim if result is :overflow(reason) {
+    @is_reason(source, name, value, reason, has_quota, has_room)
+  }
 
   if not has_type(value) { return :overflow(:untyped) }
 
@@ -338,7 +355,8 @@ fn Schema.place(self, source: Str, name: Str, value: Value, has_quota: Bool) -> 
 
   for column_type in ColumnType.all {
     if column_type.cell_for(value) is some(cell) and @is_familiar(source, name, column_type) {
-      return if has_quota { :cell(cell) } else { :overflow(:over_quota) }
+      if not has_quota { return :overflow(:over_quota) }
+      return if has_room { :cell(cell) } else { :overflow(:table_full) }
     }
   }
 
@@ -352,11 +370,12 @@ fn Schema.is_familiar(self, source: Str, name: Str, column_type: ColumnType) -> 
 
 // All that a record changes in a schema is changed here, and it can't fail partway.
 fn Schema.commit(edit self, source: Str, accepted: Accepted) {
-  proved require can_apply(@columns, accepted.changes)
+  proved require can_apply(@columns, accepted.changes) and @can_take(accepted.changes)
   proved require additions(accepted.changes) <= @quota_left(source)
 
   claim is_changed_by(old @columns, @columns, source, accepted.changes)
   claim @quota_left(source) == (old self).quota_left(source) - additions(accepted.changes)
+  claim @columns.size == (old @columns).size + additions(accepted.changes)
   claim every other: Text {
     other == source or count_added_by(@columns, other) == count_added_by(old @columns, other)
   }

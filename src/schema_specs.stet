@@ -21,7 +21,7 @@ spec fn Schema.always_counts(self, name: Str, reason: Reason) -> Bool {
 }
 
 spec fn Schema.shares_allowance(self, name: Str, reason: Reason) -> Bool {
-  reason == :unfamiliar or (reason == :untyped and @could_add(name))
+  reason is :unfamiliar | :table_full or (reason == :untyped and @could_add(name))
 }
 
 // No column is added that takes the table past `max_columns`.
@@ -44,6 +44,7 @@ pub spec fn Schema.follows(
     and can_apply(before.columns, accepted.changes)
     and is_changed_by(before.columns, @columns, source, accepted.changes)
     and @quota_left(source) == before.quota_left(source) - additions(accepted.changes)
+    and @columns.size == before.columns.size + additions(accepted.changes)
     and before.justifies(source, accepted)
     and identical(@policy, before.policy)
 }
@@ -245,6 +246,7 @@ pub spec fn Schema.older_size(self, goal: Goal, source: Str) -> Int {
 // a true reason.
 pub spec fn Schema.justifies(self, source: Str, accepted: Accepted) -> Bool {
   has_quota = additions(accepted.changes) < @quota_left(source)
+  has_room = @policy.has_room_for(@columns.size + additions(accepted.changes) + 1)
   (every name, change in accepted.changes {
     match change {
       :add(column_type) => @could_add(name) and @is_due(source, name, column_type)
@@ -253,7 +255,7 @@ pub spec fn Schema.justifies(self, source: Str, accepted: Accepted) -> Bool {
   })
     and every name, value in accepted.row.overflow {
       accepted.reasons.get(name) is some(reason)
-        and @is_reason(source, name, value, reason, has_quota)
+        and @is_reason(source, name, value, reason, has_quota, has_room)
     }
 }
 
@@ -296,6 +298,7 @@ spec fn Schema.is_reason(
   value: Value,
   reason: Reason,
   has_quota: Bool,
+  has_room: Bool,
 ) -> Bool {
   is_due = any each: ColumnType { each.holds(value) and @is_due(source, name, each) }
   match reason {
@@ -310,7 +313,7 @@ spec fn Schema.is_reason(
     :long_name => not @columns.has(name)
       and name.size > @policy.max_name
       and any each: ColumnType { each.holds(value) }
-    :table_full => false
+    :table_full => @could_add(name) and is_due and has_quota and not has_room
   }
 }
 

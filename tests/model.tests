@@ -27,7 +27,7 @@ type Name = a | b | c | d | e | f | gg | hhh | a_dot_x
 type Few = Int where 0 <= it <= 3
 type Levels = Int where 0 <= it <= 1  // src/opening.tests has deeper objects.
 type Several = Int where 1 <= it <= 4
-type Places = Int where 0 <= it <= 9
+type Places = Int where 0 <= it <= 7
 data Arrival { source: Source, fields: Map<Name, Sample>, save_fails: Bool }
 data Outcome { changes: Map<Text, Change> = Map(), reasons: Map<Text, Reason> = Map() }
 data NotSaved {}
@@ -455,16 +455,17 @@ fn random_limits(edit rng: random.Rng) -> Limits {
     sightings: 1 + rng.below(4),
     quota: 1 + rng.below(3),
     quotas: Map.of(Source.all.filter(_ => rng.below(2) == 0), source => (source, rng.below(4))),
-    max_columns: if rng.below(4) == 0 { rng.below(10) } else { none },
+    max_columns: if rng.below(3) == 0 { rng.below(8) } else { none },
     max_overflow: if rng.below(3) > 0 { 3 } else { none },
     memory: if rng.below(3) > 0 { 1 + rng.below(4) } else { none },
-    max_name: if rng.below(3) > 0 { 1 + rng.below(3) } else { none },
+    max_name: if rng.below(3) > 0 { 1 + rng.below(4) } else { none },
     depth: min(rng.below(4), 1),
     whole: Name.all.filter(_ => rng.below(8) == 0),
   }
 }
 
-// One name is often an object, so that its members are seen often enough to earn columns.
+// One name is sent more often, and is mostly an object, so that its members are seen often enough
+// to earn columns.
 fn random_sample(edit rng: random.Rng, name: Name) -> Sample {
   if name == :a and rng.below(3) > 0 {
     return if rng.below(2) == 0 { :pair } else { :single }
@@ -482,7 +483,7 @@ fn random_step(edit rng: random.Rng) -> Step {
   :arrive(Arrival {
     source: Source.all[rng.below(Source.all.size)],
     fields: Map.of(
-      Name.all.filter(_ => rng.below(3) == 0),
+      Name.all.filter(name => rng.below(3) < if name == :a { 2 } else { 1 }),
       name => (name, random_sample(edit rng, name)),
     ),
     save_fails: rng.below(10) == 0,
