@@ -50,6 +50,7 @@ pub data Accepted {
   changes: Map<Text, Change> = Map(),
   row: Row = Row {},
   reasons: Map<Text, Reason> = Map(),
+  unopened: List<Text> = [],
 }
 
 pub type Reason =

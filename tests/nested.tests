@@ -95,6 +95,37 @@ test "an object isn't opened if a name beside it begins with its own and a dot" 
   expect second.row.opened == [""] and changes(second) == ". as int32"
 }
 
+test "the answer names an object whose members miss their columns" {
+  var schema = Schema.new(Policy { sightings: 3, quota: 9, depth: 1 })
+  for _ in 0..3 {
+    expect send(edit schema, `{"service":{"name":"x"}}`).unopened == []
+  }
+
+  expect schema.columns.keys() == ["service.name"]
+
+  for sent in 1..=4 {
+    accepted = send(edit schema, `{"service":{"name":"x"},"service.version":"1"}`)
+    expect accepted.unopened == ["service"] and not accepted.row.cells.has("service.name")
+    expect accepted.reasons.is_empty() == (sent >= 3)
+  }
+}
+
+test "`unopened` has just the objects that the policy would have opened" {
+  text = `{"service":{"name":"x","o":{"k":1},"o.k":2},"service.version":"1",`
+    + `"h":{"x":{"y":1},"x.y":2},"w":{"k":1},"w.k":1,"e":{},"e.k":1}`
+  policy = Policy { ..eager, depth: 2, whole: Set.of(["w"]) }
+  accepted = send_first(policy, text)
+  expect accepted.row.opened == ["h"] and accepted.unopened == ["service", "h.x"]
+  expect send_first(Policy { ..policy, depth: 1 }, text).unopened == ["service"]
+  expect send_first(Policy { ..policy, depth: 0 }, text).unopened == []
+  expect send_first(Policy { ..policy, max_name: 7 }, text).unopened == ["h.x"]
+
+  // Nothing that's inside a whole object or a list has a full name.
+  inside = `{"w":{"a":{"k":1},"a.k":1},"list":[{"a":{"k":1},"a.k":1}],"list.k":1}`
+  expect send_first(policy, inside).unopened == []
+  expect send_first(policy, `{"e": { } ,"e.k":1,"f": { "k" : 1 } ,"f.k":1}`).unopened == ["f"]
+}
+
 test "members count toward the quota and max_overflow, and their object doesn't" {
   text = `{"p":{"x":1,"y":2,"z":3},"q":4}`
   policy = Policy { ..eager, quota: 2, depth: 1 }
@@ -150,10 +181,10 @@ fn repeated_name_in(lists: Size) -> Text { "[".repeat(lists) + `{"k":1,"k":2}` +
 test "an object isn't opened if a member's value can't be read by itself" {
   policy = Policy { ..eager, depth: 1 }
   closed = send_first(policy, `{"a":{"b":` + repeated_name_in(98) + `}}`)
-  expect closed.row.opened == [] and changes(closed) == "a as json"
+  expect closed.row.opened == [] and changes(closed) == "a as json" and closed.unopened == ["a"]
 
   opened = send_first(policy, `{"a":{"b":` + repeated_name_in(99) + `}}`)
-  expect opened.row.opened == ["a"] and changes(opened) == "a.b as json"
+  expect opened.row.opened == ["a"] and changes(opened) == "a.b as json" and opened.unopened == []
 }
 
 // This compares the text itself, since `json.normalize` would drop one of the two values.
