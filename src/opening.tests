@@ -4,6 +4,7 @@ import json
 import random
 import ./record { encode_record, parse_record }
 import ./row { Row }
+import ./schema { Schema }
 
 type Tree = leaf(Text) | object(List<Member>)
 data Member { name: Text, tree: Tree }
@@ -18,8 +19,8 @@ fn Tree.json(self) -> Text {
   }
 }
 
-// Both lists go by full names. Being lists, they'd show a name that was used twice.
-data Expected { fields: List<Member> = [], opened: List<Member> = [] }
+// These go by full names. Being lists, they'd show a name that was used twice.
+data Expected { fields: List<Member> = [], opened: List<Member> = [], unopened: List<Text> = [] }
 
 fn Expected.walk(edit self, policy: Policy, path: [Text], members: [Member]) {
   for member in members {
@@ -29,10 +30,14 @@ fn Expected.walk(edit self, policy: Policy, path: [Text], members: [Member]) {
         and inner_path.size <= policy.depth
         and inner.size > 0
         and not policy.whole.has(named.name)
-        and named.name.size < policy.max_name
-        and not members.any(other => other.name.starts_with("{member.name}.")) {
-      @opened.push(named)
-      @walk(policy, inner_path, inner)
+        and named.name.size < policy.max_name {
+      if members.any(other => other.name.starts_with("{member.name}.")) {
+        @unopened.push(named.name)
+        @fields.push(named)
+      } else {
+        @opened.push(named)
+        @walk(policy, inner_path, inner)
+      }
     } else {
       @fields.push(named)
     }
@@ -56,8 +61,23 @@ fn random_tree(edit rng: random.Rng, levels: Int) -> Tree {
   :object(random_members(edit rng, levels))
 }
 
-// Returns how many objects were opened.
-fn check_tree(seed: Size) -> Size {
+// The full names that a query would look under, going by the policy and not by what's beside them.
+fn queried_names(policy: Policy, prefix: Str, members: [Member], levels: Int) -> List<Text> {
+  members.flat_map(member => {
+    name = prefix + member.name
+    if member.tree is :object(inner)
+        and inner.size > 0
+        and levels > 0
+        and not policy.whole.has(name)
+        and name.size < policy.max_name {
+      return queried_names(policy, name + ".", inner, levels - 1)
+    }
+
+    [name]
+  })
+}
+
+fn check_tree(seed: Size) -> Expected {
   var rng = random.new(seed), expected = Expected {}
   policy = Policy {
     sightings: 1,
@@ -82,10 +102,19 @@ fn check_tree(seed: Size) -> Size {
       and json.normalize(value.json()) == json.normalize(member.tree.json())
   }
 
-  flat.opened.size
+  // A value is where a query would look for it, or else the caller is told what it's inside.
+  answer = Schema.new(policy).examine("web", parse_record(text))
+  for name in queried_names(policy, "", members, policy.depth) {
+    expect answer.row.overflow.has(name)
+      or answer.unopened.any(each => name.starts_with(each + "."))
+  }
+
+  expect answer.unopened == expected.unopened
+  expected
 }
 
 test "a tree is opened as the rules say, and rebuilt as the same tree" {
-  opened = List.filled_by(2000, seed => check_tree(seed))
-  expect opened.count(count => count >= 3) > 400
+  trees = List.filled_by(2000, seed => check_tree(seed))
+  expect trees.count(tree => tree.opened.size >= 3) > 400
+  expect trees.count(tree => tree.unopened.size >= 2) > 200
 }

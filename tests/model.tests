@@ -73,16 +73,20 @@ fn Name.text(self) -> Text { @name.replace("_dot_", ".") }
 
 const full_names = Name.all.flat_map(name => ["", ".x", ".y"].map(end => name.text() + end))
 
-fn Arrival.opened_under(self, limits: Limits) -> List<Text> {
-  opened = @fields.keys().filter(name => {
+// The objects that the limits would have opened, if nothing were beside them.
+fn Arrival.openable_under(self, limits: Limits) -> List<Text> {
+  openable = @fields.keys().filter(name => {
     limits.depth > 0
       and not @fields[name].members().is_empty()
       and not limits.whole.has(name)
       and name.text().size < (limits.max_name else 256)
-      and not (name == :a and @fields.has(:a_dot_x))
   })
 
-  opened.map(name => name.text())
+  openable.map(name => name.text())
+}
+
+fn Arrival.opened_under(self, limits: Limits) -> List<Text> {
+  @openable_under(limits).filter(name => not (name == "a" and @fields.has(:a_dot_x)))
 }
 
 fn Arrival.fields_under(self, limits: Limits) -> Map<Text, Sample> {
@@ -292,6 +296,8 @@ fn Run.arrive(edit self, arrival: Arrival) {
   examined = @schema.examine(source, record)
   expect Outcome { changes: examined.changes, reasons: examined.reasons } == outcome
   expect examined.row.opened == arrival.opened_under(@model.limits)
+  expect examined.unopened
+    == arrival.openable_under(@model.limits).filter(name => not examined.row.opened.has(name))
 
   overflow = next.counted_overflow(arrival.source, outcome)
   if @model.limits.max_overflow is some(max_overflow) and overflow > max_overflow {
