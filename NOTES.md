@@ -26,6 +26,7 @@ In all of these notes, a member of an opened object is a field, under its full n
 - A record is rejected if, and only if, more of its fields count toward `max_overflow` than that allows. `too_wide` fields never count, and nor do `untyped` ones that have a column. `unfamiliar` and `table_full` fields share an allowance with the `untyped` ones that have no column and whose names fit `max_name`. Together they don't count, up to as many as the source would have quota left after the record's own new columns. The rest of the overflow does. A rejected record isn't a sighting.
 - Sightings are each source's own. `too_wide` and unfamiliar fields each have their own `memory`.
 - An object is opened if, and only if, it's within `depth` levels, it has a member, its full name isn't in `whole` and has fewer bytes than `max_name`, nothing beside it has a name that begins with its own name and a dot, and each member's value can be read by itself. Any other object, and every list, is one value of one field.
+- `unopened` only looks at a record's own fields and the members of opened objects. So it never lists what's inside a list, or inside any object that wasn't opened, including one in `whole`.
 - A loaded row is rebuilt whatever its `opened` says. The order of those names, and any repeats, make no difference. One with no members is rebuilt as `{}`. One that's also a field makes the row invalid, and is read as that field, so that no value is lost.
 - `row.get` doesn't look inside an object that wasn't opened.
 - A rebuilt record has the same names and values, but not always the same order of fields or members, or the same spelling of a number: 3.0 comes back as 3. Negative zero keeps its sign.

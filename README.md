@@ -34,7 +34,7 @@ With a real database, call `accept_with`, as [demo/main.stet](demo/main.stet) do
 | Call | What it does |
 |-|-|
 | `Schema.new(policy, columns)` | Starts a schema, from the columns that your table has, if any. |
-| `schema.accept(source, record)` | Returns the `changes` to make, the `row` to store, and the `reasons` for its overflow. Fails with `Rejected` if too much would overflow. |
+| `schema.accept(source, record)` | Returns the `changes` to make, the `row` to store, the `reasons` for its overflow, and the objects that were left `unopened`. Fails with `Rejected` if too much would overflow. |
 | `schema.accept_with(source, record, save)` | The same, but the schema changes only once your `save` has succeeded. A rejected record isn't passed to `save`. |
 | `schema.examine(source, record)` | Says where each field would go, and changes nothing. |
 | `schema.forget_source(source)` | Drops one source's sightings, and frees their memory. It can't fail, and your table needs no change. |
@@ -84,6 +84,23 @@ An object is opened if, and only if, all of these are true:
 Otherwise it's one `json` value, as every list is, and nothing inside it is opened. The member b of a, and a field that's sent as `a.b`, share their sightings and their column, but each record comes back in the shape that it was sent. Members may come back in another order, or with a number spelled differently. `==` compares nested values by their text, so compare such records by `json.normalize`.
 
 A restart may change `depth` and `whole`. Old columns stay, and still count against their quotas.
+
+### Objects that are left unopened
+The last two rules depend on what a sender puts in a record. An object that only they keep from being opened is listed in the answer's `unopened`, by its full name and in the record's order. Nothing inside it is listed.
+
+```stet
+test "a dotted name keeps an object's members out of their columns" {
+  var schema = Schema.new(Policy { sightings: 1, quota: 100, depth: 1 })
+  _ = schema.accept("app", accrete.parse_record(`{"service":{"name":"x"}}`))
+
+  event = `{"service":{"name":"x"},"service.version":"1"}`
+  accepted = schema.accept("app", accrete.parse_record(event))
+  expect accepted.unopened == ["service"] and accepted.reasons.is_empty()
+  expect accepted.row.cells.keys() == ["service", "service.version"]
+}
+```
+
+**A query on such an object's members misses that row.** Here the `service.name` column is NULL, though the sender gave a name. It's inside the JSON of `service`, which is in a `json` cell or in the overflow, so look there too, or have the sender stop mixing the two forms. `unopened` isn't part of the row, and changes no other answer. Log or count it as records arrive.
 
 ### Forgetting a source
 A source that goes quiet keeps its sightings, which can be megabytes. Forget it once it has gone for good, such as when its trial ends or its key is revoked. Don't do it on a timer to a source that still sends, or its rarer fields may never be seen often enough to get columns.
@@ -166,7 +183,7 @@ Only accepted records count as sightings. A source's counts start again when it'
 - The numbers that `Rejected` gives.
 - Reading and writing JSON, its numbers and `opened`, and that a `json` cell loads back at any depth.
 - That columns stay in the order that they were added, as records are accepted.
-- That an opened object's members take its place in the record's order, the order of `opened`, and what `row.get` gives for an opened object. Those are tried against a plain model, on trees whose names clash.
+- That an opened object's members take its place in the record's order, the order of `opened`, what's in `unopened`, and what `row.get` gives for an opened object. Those are tried against a plain model, on trees whose names clash.
 - What's rebuilt from an odd row that no schema made, and that it doesn't crash. Each index and lookup in putting its members back is proved safe.
 - That an object of 100,000 members, or 100,000 small objects, is accepted and rebuilt. [test/flood.stet](test/flood.stet) does both in seconds.
 - That forgetting is quick among 100,000 sources, which test/flood.stet also tries. That the memory is really freed was measured by hand: 1,000 sources that each sent 5,000 names and were forgotten in turn took 4 MB at most.

@@ -14,6 +14,7 @@ const events = [
   ("kiosk", `{"u4":1,"u5":1,"u6":1,"u7":1,"u8":1}`),
   ("app", `{"item":"tea","ctx":{"os":{"name":"iOS"},"flags":{"f1":true}}}`),
   ("app", `{"item":"jam","ctx":{"ip":null,"os":{"name":"iOS"},"flags":{"f2":true}}}`),
+  ("app", `{"item":"bun","ctx":{"os":{"name":"iOS"},"os.version":"17"}}`),
 ]
 
 // A real collector does all of this in one transaction, and fails if that doesn't commit.
@@ -26,6 +27,7 @@ fn save(accepted: Accepted) {
   }
 
   for name, reason in accepted.reasons { Console.print("  divert {name}: {reason.name}") }
+  for name in accepted.unopened { Console.print("  warn that {name} wasn't opened") }
   cells = accepted.row.cells.map((name, cell) => "{name}={cell.value().json()}")
   overflow = accrete.encode_record(accepted.row.overflow)
   opened = accrete.encode_opened(accepted.row.opened)

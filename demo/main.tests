@@ -17,6 +17,7 @@ test "the demo adds, widens, diverts, rejects and opens objects" {
         "  rejected: 5 of the record's fields would overflow, and max_overflow is 4",
         "  add column ctx.os.name as text",
         "  add column ctx.flags as json",
+        "  warn that ctx.os wasn't opened",
         `  insert (item="jam", ctx.os.name="iOS", ctx.flags={"f2":true}) with overflow {"ctx.ip":null} and opened ["ctx","ctx.os"]`,
       )
     )

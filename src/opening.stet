@@ -7,8 +7,9 @@ import ./record { Record, Value }
 
 must only panic explicitly
 
-// A record's fields and its opened objects, by full name and in the record's order.
-pub data Flat { fields: Record = Map(), opened: List<Text> = [] }
+// A record's fields and its opened objects, by full name and in the record's order. `unopened` has
+// the fields that are objects which the policy would have opened, if the record had allowed it.
+pub data Flat { fields: Record = Map(), opened: List<Text> = [], unopened: List<Text> = [] }
 
 pub fn open_objects(policy: Policy, record: Record) -> Flat {
   claim result.lays_out(Object.of(policy, record))
@@ -67,8 +68,8 @@ fn Flat.add(edit self, policy: Policy, prefix: Str, members: Record, levels: Dep
     prove identical(members.get(name), some(value))
 
     full_name = prefix + name
-    if levels > 0
-        and policy.may_open(full_name)
+    may_open = levels > 0 and policy.may_open(full_name)
+    if may_open
         and not dotted.has_prefix(name + ".")
         and value.members() is some(inner)
         and not inner.is_empty() {
@@ -80,6 +81,7 @@ fn Flat.add(edit self, policy: Policy, prefix: Str, members: Record, levels: Dep
       @add(policy, full_name + ".", inner, levels - 1)
     } else {
       prove object.open(name) is none
+      if may_open and value.has_members() { @unopened.push(full_name) }
       @fields[full_name] = value
     }
 

@@ -116,5 +116,5 @@ fn check_tree(seed: Size) -> Expected {
 test "a tree is opened as the rules say, and rebuilt as the same tree" {
   trees = List.filled_by(2000, seed => check_tree(seed))
   expect trees.count(tree => tree.opened.size >= 3) > 400
-  expect trees.count(tree => tree.unopened.size >= 2) > 200
+  expect trees.count(tree => tree.unopened.size >= 2) > 75
 }

@@ -48,6 +48,11 @@ internal fn Value.members(self) -> Record? {
   parse_record(nested.text) catch _ { return none }
 }
 
+// Whether this is an object that isn't empty, even if its members can't be read.
+internal fn Value.has_members(self) -> Bool {
+  self is :nested(nested) and nested.text.starts_with("\{") and nested.text != `{}`
+}
+
 internal fn Value.object(members: Record) -> Value {
   :nested(Nested { text: encode_record(members) })
 }

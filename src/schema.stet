@@ -45,7 +45,9 @@ pub type Schema {
   }
 
 // Make the changes, which are by column name, and then store the row. `reasons` says why each field
-// of the row's overflow is there.
+// of the row's overflow is there. `unopened` has the full names of the objects that the policy
+// would have opened, but that are stored as one value, so that their members' columns have no
+// cells.
 pub data Accepted {
   changes: Map<Text, Change> = Map(),
   row: Row = Row {},
@@ -270,6 +272,7 @@ pub fn Schema.examine(self, source: Str, record: Record) -> Accepted {
   flat = open_objects(@policy, record)
   var accepted = @place_all(source, flat.fields)
   accepted.row.opened = flat.opened
+  accepted.unopened = flat.unopened
   accepted
 }
 
