@@ -165,6 +165,39 @@ test "a record with more fields than the policy's memory still gets them admitte
   expect send(edit live, text).changes.keys() == ["a", "b", "c", "d"]
 }
 
+test "only a record's earliest new fields are sightings, as many as `memory` or the quota" {
+  text = `{"n":null,"a":1,"b":1,"c":1}`
+  names = ["a", "b", "c"]
+  var live = Schema.new(Policy { sightings: 3, quota: 1, memory: 2 })
+  expect send(edit live, text).reasons.values() == [:untyped, :unfamiliar, :unfamiliar, :unfamiliar]
+  expect names.map(name => live.sightings("web", name, :int32)) == [1, 1, 0]
+
+  var roomy = Schema.new(Policy { ..live.policy, quota: 3 })
+  _ = send(edit roomy, text)
+  expect names.map(name => roomy.sightings("web", name, :int32)) == [1, 1, 1]
+
+  _ = send(edit roomy, text)
+  expect send(edit roomy, text).changes.keys() == ["a", "b", "c"]
+}
+
+test "a field that's too late to be a sighting can still get its column, or a wider one" {
+  var live = with_int32_columns(Policy { sightings: 2, quota: 1, memory: 1 }, ["n"])
+  _ = send(edit live, `{"z":1}`)
+  expect send(edit live, `{"a":1,"b":1,"z":1,"n":0.5}`).changes.keys() == ["z"]
+  expect ["a", "b", "n"].map(name => live.sightings("web", name, :float64)) == [1, 0, 1]
+}
+
+test "a record's sightings go by its source's whole quota, and a new column takes none of them" {
+  policy = Policy { sightings: 2, quota: 0, quotas: Map.of_pairs([("web", 2)]), memory: 1 }
+  var live = Schema.new(policy)
+  _ = send(edit live, `{"z":1}`)
+  expect send(edit live, `{"z":1,"a":1,"b":1,"c":1}`).changes.keys() == ["z"]
+  expect ["a", "b", "c"].map(name => live.sightings("web", name, :int32)) == [1, 1, 0]
+
+  _ = send(edit live, `{"d":1,"e":1,"f":1}`)
+  expect ["d", "e", "f"].map(name => live.sightings("web", name, :int32)) == [1, 1, 0]
+}
+
 test "one source's flood erases only its own sightings" {
   var live = Schema.new(Policy { sightings: 2, quota: 10, memory: 5 })
   for source in ["web", "careless"] { _ = send(edit live, `{"n":1}`, source) }

@@ -23,6 +23,25 @@ fn flood_with_long_names() {
   }
 }
 
+fn send_a_million_names_at_once() {
+  var schema = Schema.new(Policy { sightings: 3, quota: 9 })
+  record = accrete.parse_record(object_of(1_000_000, i => "\"n{i}\":1"))
+  accepted = schema.accept("careless", record)
+  if accepted.reasons.count((_, reason) => reason == :unfamiliar) != 1_000_000 {
+    panic("every field should be unfamiliar")
+  }
+
+  if not schema.is_valid(accepted.row) or accepted.row.rebuild() != record {
+    panic("a very wide record wasn't rebuilt")
+  }
+
+  for i in 0..1_000_000 {
+    if schema.sightings("careless", "n{i}", :int32) != if i < 10_000 { 1 } else { 0 } {
+      panic("just the earliest `memory` names should have a sighting")
+    }
+  }
+}
+
 // With no overflow allowed, one very wide record still earns its columns, and then widens them all.
 fn grow_a_wide_table() {
   var schema = Schema.new(Policy { sightings: 3, quota: 100_000, max_overflow: 0 })
@@ -119,6 +138,7 @@ fn forget_sources_as_they_go() {
 
 fn main() {
   flood_with_long_names()
+  send_a_million_names_at_once()
   grow_a_wide_table()
   open_large_objects()
   rebuild_an_odd_row()
