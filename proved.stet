@@ -563,6 +563,32 @@ pub fn a_flood_is_forgotten(
   )
 }
 
+// However wide a source's records are, the policy alone bounds how many of its unfamiliar names a
+// schema holds.
+pub fn no_record_is_too_wide_to_forget(
+  policy: Policy,
+  columns: Columns,
+  source: Str,
+  stream: [Step],
+) -> ProofOnly<Bool> {
+  claim if succeeds { result }
+
+  var schema = Schema.new(policy, columns)
+  spec quota = policy.quotas.get(source) else policy.quota
+  for step in stream {
+    invariant identical(schema.policy, policy)
+    invariant schema.recent_size(:column, source) < policy.memory
+    invariant schema.older_size(:column, source) < 2 * policy.memory + quota
+
+    match step {
+      :arrive(arrival) => _ = receive(edit schema, arrival)
+      :forget(gone) => schema.forget_source(gone)
+    }
+  }
+
+  proof_only(schema.names_held(:column, source) < 3 * policy.memory + quota)
+}
+
 // The fields that were diverted for want of a column.
 spec fn unfamiliar_fields(accepted: Accepted) -> SpecSet<Text> {
   SpecSet.of(accepted.row.overflow.keys())

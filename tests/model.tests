@@ -59,6 +59,13 @@ fn Limits.policy(self) -> Policy {
   policy
 }
 
+fn Limits.quota_of(self, source: Source) -> Size { @quotas.get(source) else @quota }
+
+// How many of one record's fields can be sightings toward new columns.
+fn Limits.most_sightings(self, source: Source) -> Size {
+  max(@memory else 10_000, @quota_of(source))
+}
+
 fn Sample.types(self) -> List<ColumnType> { @held_by.words().filter_map(ColumnType.from_name) }
 
 fn Sample.members(self) -> List<(Text, Sample)> {
@@ -132,7 +139,7 @@ type Model {
 
 fn Model.accept(edit self, arrival: Arrival) -> Outcome {
   @history.push(arrival)
-  var outcome = Outcome {}
+  var outcome = Outcome {}, waiting = List<(Text, List<ColumnType>)>()
   for name, sample in arrival.fields_under(@limits) {
     types = sample.types()
     if types.is_empty() {
@@ -165,8 +172,12 @@ fn Model.accept(edit self, arrival: Arrival) -> Outcome {
         outcome.changes[name] = :add(due[0])
       }
 
-      if not @columns.has(name) { @note(arrival.source, name, types) }
+      if not @columns.has(name) { waiting.push((name, types)) }
     }
+  }
+
+  for (name, types) in waiting.first_items(@limits.most_sightings(arrival.source)) {
+    @note(arrival.source, name, types)
   }
 
   outcome
@@ -183,7 +194,7 @@ fn Model.note(edit self, source: Source, name: Str, counts_for: [ColumnType]) {
 }
 
 fn Model.quota_left(self, source: Source) -> Int {
-  (@limits.quotas.get(source) else @limits.quota) - @adders.count(each => each == source)
+  @limits.quota_of(source) - @adders.count(each => each == source)
 }
 
 // Call this once the record's columns have been added.
@@ -269,6 +280,7 @@ type Event =
   | earned_widening
   | own_quota_used_up
   | table_full
+  | wide_record
   | forgetting
   | forgetting_too_wide
   | restart
@@ -323,6 +335,10 @@ fn Run.arrive(edit self, arrival: Arrival) {
 
     if outcome.reasons.values().has(:long_name) { @reached.add(:long_name) }
     if outcome.reasons.values().has(:table_full) { @reached.add(:table_full) }
+    waiting =
+      outcome.reasons.count((_, reason) => reason is :unfamiliar | :over_quota | :table_full)
+    if waiting > @model.limits.most_sightings(arrival.source) { @reached.add(:wide_record) }
+
     if outcome.reasons.values().has(:too_wide) { @reached.add(:too_wide) }
     if outcome.changes.any((_, change) => change is :widen(_)) {
       @reached.add(:widening)
