@@ -50,7 +50,7 @@ With a real database, call `accept_with`, as [demo/main.stet](demo/main.stet) do
 | `quota`, `quotas` | How many columns each source may add, and the exceptions by source. |
 | `max_columns` | The most columns that your table may have, including those that you declared. It may be 0, and there's no limit by default. A field that would get a column, but finds no room, goes to the overflow as `table_full`, or as `over_quota` if its source's quota is used up too. It's still a sighting, and costs no quota. A full table's columns are used and widened as ever. A schema may start with more columns than this, and then adds none. |
 | `max_overflow` | The most fields that a record may put in the overflow. There's no limit by default. `too_wide` fields never count, and nor does an `untyped` one, such as a null, that has a column. `unfamiliar` and `table_full` fields share an allowance with the other `untyped` ones whose names fit `max_name`: together they don't count, up to as many as the source would have quota left after the record's own new columns. `Rejected` says how many fields did count. |
-| `memory` | A field's sightings may be forgotten once its source has sent this many other unfamiliar fields since the last one. Those toward a widening are kept apart, and may be forgotten after this many other `too_wide` fields. It's 10,000 by default. |
+| `memory` | A field's sightings may be forgotten once its source has sent this many other unfamiliar fields since the last one. Those toward a widening are kept apart, and may be forgotten after this many other `too_wide` fields. It's 10,000 by default. Of a record's fields that overflow for want of a column, only the earliest are sightings: this many, or as many as the source's whole quota if that's more. That doesn't change where the record's fields go, or their reasons. |
 | `max_name` | The most bytes of UTF-8 in the name of a new column. It's 256 by default. A field with a longer name and no column goes to the overflow as `long_name`, and nothing of its name is kept. |
 | `depth` | How many levels of objects are opened, from 0 to 16. It's 0 by default. |
 | `whole` | The full names of objects that are never opened. It's empty by default. |
@@ -131,7 +131,7 @@ These stay:
 - **Set `max_columns` to what your database allows,** less any columns that you don't pass to `Schema.new`, such as the overflow's. Otherwise, once the table is full, each record that asks for a column fails to save.
 - **Senders choose the field names.** Quote them in SQL, and map them to names of your own if your database folds case or cuts long names short.
 - **Take `source` from a sender's credentials.** Each new name gets a new quota, and its own memory.
-- **Limit a record's bytes, and how many sources there are.** A source that goes quiet keeps what it has until you forget it. By default one source, even with no quota, can make a schema hold about 20,000 names of 256 bytes, and as many again of your int32 columns' names. The names in its widest record can be held on top of those.
+- **Limit a record's bytes, and how many sources there are.** A source that goes quiet keeps what it has until you forget it. By default one source, even with no quota, can make a schema hold about 20,000 names of 256 bytes, and as many again of your int32 columns' names. Wide records can bring the first number to 30,000, or to 20,000 plus the source's quota if that's more. A record's `too_wide` names can be held on top of the second.
 - **Save each column's type and source** in the transaction that changes it. Pass them to `Schema.new` after a restart, or when you can't tell whether a save committed.
 - **Have one Schema for each table.** A copy grows by itself.
 

@@ -25,6 +25,8 @@ pub data Policy {
 
   // A field's sightings may be forgotten once its source has sent this many other unfamiliar fields
   // since the last one. Those toward a widening have as much memory again, for too-wide fields.
+  // Only the earliest of a record's fields are sightings toward new columns: this many, or as many
+  // as the source's whole quota if that's more.
   memory: Positive = 10_000,
 
   // The most bytes of UTF-8 in the name of a new column. Nothing is remembered of a longer name.

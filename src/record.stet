@@ -5,8 +5,8 @@ import ./number { Number }
 
 must only panic explicitly
 
-// A record's fields, by name. Where there isn't quota or room for them all, the earliest come
-// first.
+// A record's fields, by name. Where there isn't quota, room or memory for them all, the earliest
+// come first.
 pub type Record = Map<Text, Value>
 
 pub type Value = null | bool(Bool) | number(Number) | text(Text) | nested(Nested)

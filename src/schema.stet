@@ -406,6 +406,9 @@ fn Schema.note_sightings(edit self, source: Str, overflow: Record) {
   claim @forgot_only_stale(old self, source, overflow)
   claim @stays_bounded(old self, source, overflow)
 
+  // Memory is only freed between records, so one record mustn't bring too many names. There's a
+  // place for each column that the source may add, or a record that it has quota for could starve.
+  var places = max(@policy.memory, @policy.quota_of(source))
   for name, value in overflow {
     invariant every goal: Goal, other: Text, field: Text, each: ColumnType {
       is_counted =
@@ -429,7 +432,7 @@ fn Schema.note_sightings(edit self, source: Str, overflow: Record) {
         and @older_size(goal, source) == (old self).older_size(goal, source)
     }
 
-    @note_field(source, name, value)
+    @note_field(source, name, value, edit places)
   }
 
   spec noted = self
@@ -453,7 +456,8 @@ fn Schema.note_sightings(edit self, source: Str, overflow: Record) {
   }
 }
 
-fn Schema.note_field(edit self, source: Str, name: Str, value: Value) {
+// A sighting toward a new column takes one of the record's `places`.
+fn Schema.note_field(edit self, source: Str, name: Str, value: Value, edit places: Int) {
   claim every goal: Goal, other: Text, field: Text, each: ColumnType {
     is_counted = other == source and field == name and @counts_for(goal, name, value, each)
     @count(goal, other, field, each)
@@ -476,8 +480,12 @@ fn Schema.note_field(edit self, source: Str, name: Str, value: Value) {
 
   if @wider_type(name, value) is some(wider) {
     @seen_too_wide.get_or_insert(source, Sightings.new()).note_for(name, wider)
-  } else if has_type(value) and not @columns.has(name) and name.size <= @policy.max_name {
+  } else if places > 0
+      and has_type(value)
+      and not @columns.has(name)
+      and name.size <= @policy.max_name {
     @seen.get_or_insert(source, Sightings.new()).note(name, value)
+    places -= 1
   }
 }
 
