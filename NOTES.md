@@ -1,7 +1,7 @@
 # Notes
 
 ## Open questions
-- **Should a source that's forgotten get its quota back?** The ticket says that it "starts over, like one that the schema has never seen", and also that its columns stay. A fresh quota would let it add more columns than its quota, which rule 4 forbids, and `Schema.new` would then refuse the table's own columns at the next restart. So it doesn't: its sightings start over, and its columns still count against it. To let a source add more, raise its entry in `quotas` at a restart.
+None.
 
 ## Rules that must always hold
 1. A record that was accepted is still valid, and still means the same, however the schema grows.
@@ -39,7 +39,7 @@ In all of these notes, a member of an opened object is a field, under its full n
 - A value that its column could only hold by widening is a sighting for the narrowest type that would do, and for no other. It's `too_wide` until its source has sent `sightings` of them for that type. What was sent before the field had its column doesn't count.
 - Any source may use or widen any column, at no cost to its quota.
 - A field with no column, whose name has more than `max_name` bytes of UTF-8, is `long_name` and is never a sighting. If no type holds its value, it's `untyped` instead. A column that's passed to `Schema.new` may have a name of any length.
-- A quota never refills, even if its source is forgotten. `Schema.new` fails if a policy gives a source less than it has already used.
+- A quota never refills, even if its source is forgotten. To let a source add more, raise its entry in `quotas` at a restart. `Schema.new` fails if a policy gives a source less than it has already used.
 - Forgetting a source, by its exact name, drops its sightings of both kinds and frees their memory. The columns and the policy stay as they are. It can't fail, does nothing if the source has no sightings, and takes no longer for there being many other sources.
 - Sightings don't survive a restart, which only delays a new column or a widening.
 - `parse_record` refuses JSON that isn't an object, repeats a name or has half a surrogate pair. Below a value's first 99 levels, a repeated name is kept as it was written. `Value.parse` reads a value just as `parse_record` does.
