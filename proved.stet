@@ -8,7 +8,9 @@ import ./src/opening { Object, fields_of, open_objects }
 import ./src/policy { Policy }
 import ./src/record { Record }
 import ./src/row { Row }
-import ./src/schema { Accepted, Goal, Rejected, Schema, needs, sends, subset_is_no_larger }
+import ./src/schema {
+  Accepted, Goal, Rejected, Schema, is_early, needs, sends, subset_is_no_larger,
+}
 
 pub data Arrival { source: Text, record: Record, save_fails: Bool }
 
@@ -45,13 +47,36 @@ pub fn rejected_records_are_never_saved(
 
 // A sender that keeps to the table's columns loses no record, whatever the policy's limits are.
 pub fn a_record_that_fits_gets_in(edit schema: Schema, source: Str, record: Record) {
-  proved require every name, value in fields_of(schema.policy, record) {
-    schema.columns.get(name) is some(column) and (value is :null or column.column_type.holds(value))
-  }
+  proved require fits(fields_of(schema.policy, record), schema.columns)
 
   claim succeeds
 
+  proof no_field_that_fits_counts(schema, source, record)
   _ = schema.accept(source, record)
+}
+
+proof fn no_field_that_fits_counts(schema: Schema, source: Str, record: Record) {
+  spec fields = fields_of(schema.policy, record)
+
+  require fits(fields, schema.columns)
+
+  claim if schema.examine(source, record) returns accepted { schema.excess(source, accepted) == 0 }
+
+  if schema.examine(source, record) returns accepted {
+    prove every name, _ in accepted.reasons {
+      accepted.row.overflow.has(name)
+        and identical(accepted.row.overflow.get(name), fields.get(name))
+    }
+
+    prove every name, reason in accepted.reasons { reason == :untyped and schema.columns.has(name) }
+  }
+}
+
+// Each field has a column, and its value is null or fits there.
+spec fn fits(fields: Record, columns: Columns) -> Bool {
+  every name, value in fields {
+    columns.get(name) is some(column) and (value is :null or column.column_type.holds(value))
+  }
 }
 
 // Whatever follows a record, its row is still valid and still rebuilds it.
@@ -167,7 +192,9 @@ pub fn no_column_is_added_early(
       fields = arrival.fields(schema.policy)
 
       // The count only rose if this record has the field.
-      proof only_a_sighting_is_counted(before, schema, :column, source, fields, name, column_type)
+      proof only_a_sighting_is_counted(
+        before, schema, :column, source, accepted.row.overflow, name, column_type,
+      )
       spec sent += if sends(fields, name, column_type) { 1 } else { 0 }
       spec was_early =
         was_early or (accepted.changes.get(name) == :add(column_type) and sent < policy.sightings)
@@ -177,9 +204,10 @@ pub fn no_column_is_added_early(
   proof_only(not was_early)
 }
 
-// A field that has been sent often enough has a column, unless its name is too long or its source
-// has no quota left. Its sightings only lapse if the source sends `memory` other unfamiliar fields
-// between two of them, or is itself forgotten.
+// A field that has been sent often enough has a column, unless its name is too long, its source has
+// no quota left or the table is full. Each time but the last, it has to be early enough in its
+// record to be a sighting. Its sightings only lapse if the source sends `memory` other unfamiliar
+// fields between two of them, or is itself forgotten.
 pub fn no_column_is_added_late(
   edit schema: Schema,
   source: Str,
@@ -213,10 +241,10 @@ pub fn no_column_is_added_late(
     spec before = schema
     if receive(edit schema, arrival) is some(accepted) and arrival.source == source {
       fields = arrival.fields(schema.policy)
-      spec unfamiliar = unfamiliar_fields(accepted)
+      spec unfamiliar = unfamiliar_fields(schema, source, accepted)
 
       // The schema noted just those fields, so any that pushed this one out were really sent.
-      spec sighted = schema.sighted_in(:column, accepted.row.overflow)
+      spec sighted = schema.sighted_in(:column, source, accepted.row.overflow)
       proof sightings_match_reasons(before, schema, source, fields, accepted)
       proof accepting_ages(before, schema, :column, source, name, accepted.row.overflow)
       proof subset_is_no_larger(
@@ -226,8 +254,17 @@ pub fn no_column_is_added_late(
 
       spec since = if unfamiliar.has(name) { SpecSet<Text>() } else { since.union(unfamiliar) }
       spec is_sent = sends(fields, name, column_type) and name.size <= policy.max_name
-      spec sent = if is_sent { sent + 1 } else if since.size() < policy.memory { sent } else { 0 }
-      spec is_due = is_sent and sent >= policy.sightings and schema.quota_left(source) > 0
+      spec is_due = is_sent and sent + 1 >= policy.sightings and could_grow(schema, source)
+      spec is_counted =
+        is_sent and is_early(policy, schema.columns, source, accepted.row.overflow, name)
+      spec sent = if is_counted {
+        sent + 1
+      } else if since.size() < policy.memory {
+        sent
+      } else {
+        0
+      }
+
       proof sent_field_is_added_or_counted(
         before, schema, source, fields, accepted, name, column_type,
       )
@@ -249,23 +286,33 @@ proof fn sent_field_is_added_or_counted(
   column_type: ColumnType,
 ) {
   require after.follows(before, source, fields, accepted) and accepted.suits(before.columns)
-  require after.has_counted(before, source, fields)
+  require after.has_counted(before, source, accepted.row.overflow)
 
-  spec count = after.count(:column, source, name, column_type)
-  claim if sends(fields, name, column_type) and after.could_add(name) {
-    count == before.count(:column, source, name, column_type) + 1
-      and (count < after.policy.sightings or after.quota_left(source) == 0)
-      and unfamiliar_fields(accepted).has(name)
+  spec count = before.count(:column, source, name, column_type) + 1
+  spec is_waiting = sends(fields, name, column_type) and after.could_add(name)
+  claim if is_waiting {
+    count < after.policy.sightings or not could_grow(after, source)
+  }
+
+  claim if is_waiting
+      and is_early(after.policy, after.columns, source, accepted.row.overflow, name) {
+    after.count(:column, source, name, column_type) == count
+      and unfamiliar_fields(after, source, accepted).has(name)
   }
 }
 
-// If a lone source keeps sending a record of new fields, and has quota for them all, it's never
-// rejected, whatever `max_overflow` is. Each field has its column after `sightings` records,
+spec fn could_grow(schema: Schema, source: Str) -> Bool {
+  schema.quota_left(source) > 0 and schema.policy.has_room_for(schema.columns.size + 1)
+}
+
+// If a lone source keeps sending a record of new fields, and has quota and room for them all, it's
+// never rejected, whatever `max_overflow` is. Each field has its column after `sightings` records,
 // however small `memory` is.
 pub fn a_steady_record_gets_in(edit schema: Schema, source: Str, record: Record, times: Size) {
   spec fields = fields_of(old schema.policy, record)
 
   proved require fields.size <= schema.quota_left(source)
+  proved require schema.policy.has_room_for(schema.columns.size + fields.size)
   proved require every name, value in fields {
     schema.could_add(name) and any each: ColumnType { each.holds(value) }
   }
@@ -285,20 +332,23 @@ pub fn a_steady_record_gets_in(edit schema: Schema, source: Str, record: Record,
 }
 
 // Each field has a column that holds its value, or else has been counted every time that it was
-// sent, and there's quota left for all of those.
+// sent, and there's quota and room left for all of those.
 spec fn is_on_course(schema: Schema, source: Str, record: Record, sent: Int) -> Bool {
-  waiting(schema, record).size() <= schema.quota_left(source) and every name, value in record {
-    if schema.columns.get(name) is some(column) {
-      column.column_type.holds(value)
-    } else {
-      name.size <= schema.policy.max_name
-        and sent < schema.policy.sightings
-        and (any each: ColumnType { each.holds(value) })
-        and every each: ColumnType {
-          if each.holds(value) { schema.count(:column, source, name, each) >= sent }
-        }
+  needed = waiting(schema, record).size()
+  needed <= schema.quota_left(source)
+    and schema.policy.has_room_for(schema.columns.size + needed)
+    and every name, value in record {
+      if schema.columns.get(name) is some(column) {
+        column.column_type.holds(value)
+      } else {
+        name.size <= schema.policy.max_name
+          and sent < schema.policy.sightings
+          and (any each: ColumnType { each.holds(value) })
+          and every each: ColumnType {
+            if each.holds(value) { schema.count(:column, source, name, each) >= sent }
+          }
+      }
     }
-  }
 }
 
 spec fn waiting(schema: Schema, record: Record) -> SpecSet<Text> {
@@ -351,7 +401,7 @@ proof fn accepting_keeps_the_course(
 ) {
   require is_on_course(before, source, record, sent)
   require after.follows(before, source, record, accepted)
-    and after.has_counted(before, source, record)
+    and after.has_counted(before, source, accepted.row.overflow)
   require accepted.suits(before.columns)
   require additions(accepted.changes) + accepted.reasons.size <= waiting(before, record).size()
   require every _, reason in accepted.reasons { reason == :unfamiliar }
@@ -366,10 +416,27 @@ proof fn accepting_keeps_the_course(
   }
 
   prove diverted.size() == accepted.reasons.size
+  prove diverted.has_all(SpecSet.of(accepted.row.overflow.keys()))
+  subset_is_no_larger(SpecSet.of(accepted.row.overflow.keys()), diverted)
+  prove accepted.row.overflow.size <= after.policy.quota_of(source)
+  prove every name, _ in accepted.row.overflow {
+    is_early(after.policy, after.columns, source, accepted.row.overflow, name)
+  }
+
   prove diverted.has_all(waiting(after, record))
   subset_is_no_larger(waiting(after, record), diverted)
   prove every name, value in record {
     if after.columns.get(name) is some(column) { column.column_type.holds(value) }
+  }
+
+  prove after.policy.has_room_for(after.columns.size + waiting(after, record).size())
+  prove every name, value in record {
+    every each: ColumnType {
+      if not after.columns.has(name) and each.holds(value) {
+        after.is_sighting(:column, source, accepted.row.overflow, name, each)
+          and after.count(:column, source, name, each) >= sent + 1
+      }
+    }
   }
 }
 
@@ -410,7 +477,9 @@ pub fn no_column_widens_early(
       prove if needs(fields, schema.columns, name, wider) { is_sent }
 
       // The count only rose if this record needs the wider type.
-      proof only_a_sighting_is_counted(before, schema, :widening, source, fields, name, wider)
+      proof only_a_sighting_is_counted(
+        before, schema, :widening, source, accepted.row.overflow, name, wider,
+      )
       proof only_a_needed_widening_is_made(before, source, arrival.record, name, wider)
 
       spec sent += if is_sent { 1 } else { 0 }
@@ -473,7 +542,7 @@ pub fn no_column_widens_late(
       spec too_wide = too_wide_fields(accepted)
 
       // The schema noted just those fields, so any that pushed this one out were really sent.
-      spec sighted = schema.sighted_in(:widening, accepted.row.overflow)
+      spec sighted = schema.sighted_in(:widening, source, accepted.row.overflow)
       proof sightings_match_reasons(before, schema, source, fields, accepted)
       proof accepting_ages(before, schema, :widening, source, name, accepted.row.overflow)
       proof subset_is_no_larger(
@@ -484,7 +553,9 @@ pub fn no_column_widens_late(
       spec is_sent = needs(fields, before.columns, name, wider)
       spec has_widened = accepted.changes.get(name) == :widen(wider)
       proof needed_widening_is_made_or_awaited(before, source, arrival.record, name, wider)
-      prove if is_sent and not has_widened { schema.is_sighting(:widening, fields, name, wider) }
+      prove if is_sent and not has_widened {
+        schema.is_sighting(:widening, source, accepted.row.overflow, name, wider)
+      }
 
       spec was_late = was_late or (is_sent and sent + 1 >= policy.sightings and not has_widened)
       spec since = if too_wide.has(name) { SpecSet<Text>() } else { since.union(too_wide) }
@@ -589,10 +660,12 @@ pub fn no_record_is_too_wide_to_forget(
   proof_only(schema.names_held(:column, source) < 3 * policy.memory + quota)
 }
 
-// The fields that were diverted for want of a column.
-spec fn unfamiliar_fields(accepted: Accepted) -> SpecSet<Text> {
-  SpecSet.of(accepted.row.overflow.keys())
-    .filter(name => accepted.reasons.get(name) is some(:unfamiliar | :over_quota))
+// The fields that were diverted for want of a column, and came early enough to be sightings.
+spec fn unfamiliar_fields(after: Schema, source: Str, accepted: Accepted) -> SpecSet<Text> {
+  SpecSet.of(accepted.row.overflow.keys()).filter(name => {
+    accepted.reasons.get(name) is some(:unfamiliar | :over_quota | :table_full)
+      and is_early(after.policy, after.columns, source, accepted.row.overflow, name)
+  })
 }
 
 spec fn too_wide_fields(accepted: Accepted) -> SpecSet<Text> {
@@ -604,15 +677,15 @@ proof fn only_a_sighting_is_counted(
   after: Schema,
   goal: Goal,
   source: Str,
-  fields: Record,
+  overflow: Record,
   name: Str,
   column_type: ColumnType,
 ) {
-  require after.has_counted(before, source, fields)
+  require after.has_counted(before, source, overflow)
 
   claim after.count(goal, source, name, column_type)
     <= before.count(goal, source, name, column_type)
-      + if after.is_sighting(goal, fields, name, column_type) { 1 } else { 0 }
+      + if after.is_sighting(goal, source, overflow, name, column_type) { 1 } else { 0 }
 }
 
 proof fn accepting_ages(
@@ -625,7 +698,7 @@ proof fn accepting_ages(
 ) {
   require after.forgot_only_stale(before, source, overflow)
 
-  claim after.ages(before, goal, source, name, after.sighted_in(goal, overflow))
+  claim after.ages(before, goal, source, name, after.sighted_in(goal, source, overflow))
 }
 
 proof fn sightings_match_reasons(
@@ -638,12 +711,12 @@ proof fn sightings_match_reasons(
   require after.follows(before, source, fields, accepted) and accepted.suits(before.columns)
 
   claim every name: Text {
-    after.sighted_in(:column, accepted.row.overflow).has(name)
-      == unfamiliar_fields(accepted).has(name)
+    after.sighted_in(:column, source, accepted.row.overflow).has(name)
+      == unfamiliar_fields(after, source, accepted).has(name)
   }
 
   claim every name: Text {
-    after.sighted_in(:widening, accepted.row.overflow).has(name)
+    after.sighted_in(:widening, source, accepted.row.overflow).has(name)
       == too_wide_fields(accepted).has(name)
   }
 

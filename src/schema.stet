@@ -176,7 +176,7 @@ pub fn Schema.accept(edit self, source: Str, record: Record) -> Accepted fails R
   claim fails == (old self).rejects(source, record)
   claim if fails { identical(self, old self) } else { @follows(old self, source, fields, result) }
   claim if succeeds { identical(result, (old self).examine(source, record)) }
-  claim if succeeds { @has_counted(old self, source, fields) }
+  claim if succeeds { @has_counted(old self, source, result.row.overflow) }
   claim if succeeds { @forgot_only_stale(old self, source, result.row.overflow) }
   claim if succeeds { @stays_bounded(old self, source, result.row.overflow) }
 
@@ -195,7 +195,7 @@ pub fn Schema.accept_with<E>(
 
   claim if fails { identical(self, old self) } else { @follows(old self, source, fields, result) }
   claim if succeeds { identical(result, (old self).examine(source, record)) }
-  claim if succeeds { @has_counted(old self, source, fields) }
+  claim if succeeds { @has_counted(old self, source, result.row.overflow) }
   claim if succeeds { @forgot_only_stale(old self, source, result.row.overflow) }
   claim if succeeds { @stays_bounded(old self, source, result.row.overflow) }
 
@@ -261,6 +261,7 @@ pub fn Schema.examine(self, source: Str, record: Record) -> Accepted {
   claim @can_take(result.changes)
   claim @justifies(source, result)
   claim @is_minimal(source, fields, result)
+  claim keeps_order(result.row.overflow, fields.keys())
   claim result.row.is_from(Object.of(@policy, record))
 
   // This saves copying the record.
@@ -282,6 +283,7 @@ fn Schema.place_all(self, source: Str, fields: Record) -> Accepted {
   claim @can_take(result.changes)
   claim @justifies(source, result)
   claim @is_minimal(source, fields, result)
+  claim keeps_order(result.row.overflow, fields.keys())
   claim result.row.opened.is_empty()
 
   var accepted = Accepted {}, quota_left = @quota_left(source), table_size = @columns.size
@@ -292,10 +294,12 @@ fn Schema.place_all(self, source: Str, fields: Record) -> Accepted {
     invariant quota_left + additions(accepted.changes) == @quota_left(source)
     invariant table_size == @columns.size + additions(accepted.changes)
     invariant @can_take(accepted.changes)
+    invariant keeps_order(accepted.row.overflow, fields.keys()[..fields.size - _rest.size()])
     invariant every other: Text {
       identical(accepted.row.field(other), if _rest.has(other) { none } else { fields.get(other) })
     }
 
+    spec overflow = accepted.row.overflow
     is_full = @policy.max_columns is some(max_columns) and table_size >= max_columns
     match @place(source, name, value, has_quota: quota_left > 0, has_room: not is_full) {
       :cell(cell) => {
@@ -315,6 +319,8 @@ fn Schema.place_all(self, source: Str, fields: Record) -> Accepted {
         accepted.reasons[name] = reason
       }
     }
+
+    proof one_more_keeps_order(overflow, accepted.row.overflow, fields, name)
   }
 
   accepted
@@ -411,14 +417,15 @@ fn Schema.note_sightings(edit self, source: Str, overflow: Record) {
   var places = max(@policy.memory, @policy.quota_of(source))
   for name, value in overflow {
     invariant every goal: Goal, other: Text, field: Text, each: ColumnType {
-      is_counted =
-        other == source and not _rest.has(field) and @is_sighting(goal, overflow, field, each)
+      is_counted = other == source
+        and not _rest.has(field)
+        and @is_sighting(goal, source, overflow, field, each)
       @count(goal, other, field, each)
         == (old self).count(goal, other, field, each) + if is_counted { 1 } else { 0 }
     }
 
     invariant every goal: Goal, field: Text {
-      is_noted = not _rest.has(field) and @sighted_in(goal, overflow).has(field)
+      is_noted = not _rest.has(field) and @sighted_in(goal, source, overflow).has(field)
       @is_recent(goal, source, field) == (is_noted or (old self).is_recent(goal, source, field))
     }
 
@@ -432,17 +439,26 @@ fn Schema.note_sightings(edit self, source: Str, overflow: Record) {
         and @older_size(goal, source) == (old self).older_size(goal, source)
     }
 
+    invariant @recent_size(:column, source) + places
+      <= (old self).recent_size(:column, source) + most_sightings(@policy, source)
+    invariant places == max(
+      most_sightings(@policy, source)
+        - waiting_among(@policy, @columns, overflow, overflow.size - _rest.size()),
+      0,
+    )
+
+    prove (places > 0) == is_early(@policy, @columns, source, overflow, name)
     @note_field(source, name, value, edit places)
   }
 
   spec noted = self
   prove every goal: Goal, name: Text, each: ColumnType {
-    if @is_sighting(goal, overflow, name, each) { @is_recent(goal, source, name) }
+    if @is_sighting(goal, source, overflow, name, each) { @is_recent(goal, source, name) }
   }
 
   @forget_stale(source)
   prove every goal: Goal, name: Text {
-    @ages(old self, goal, source, name, @sighted_in(goal, overflow))
+    @ages(old self, goal, source, name, @sighted_in(goal, source, overflow))
   } by {
     noting_then_forgetting_ages(
       old self,
@@ -451,21 +467,29 @@ fn Schema.note_sightings(edit self, source: Str, overflow: Record) {
       goal,
       source,
       name,
-      @sighted_in(goal, overflow),
+      @sighted_in(goal, source, overflow),
     )
   }
 }
 
 // A sighting toward a new column takes one of the record's `places`.
 fn Schema.note_field(edit self, source: Str, name: Str, value: Value, edit places: Int) {
+  spec has_place = old places > 0
+
+  claim places
+    == old places - if has_place and is_waiting(@policy, @columns, name, value) { 1 } else { 0 }
+  claim @recent_size(:column, source) + places
+    <= (old self).recent_size(:column, source) + old places
   claim every goal: Goal, other: Text, field: Text, each: ColumnType {
-    is_counted = other == source and field == name and @counts_for(goal, name, value, each)
+    is_counted =
+      other == source and field == name and @counts_for(goal, name, value, each, has_place)
     @count(goal, other, field, each)
       == (old self).count(goal, other, field, each) + if is_counted { 1 } else { 0 }
   }
 
   claim every goal: Goal, field: Text {
-    is_noted = field == name and any each: ColumnType { @counts_for(goal, name, value, each) }
+    is_noted = field == name
+      and any each: ColumnType { @counts_for(goal, name, value, each, has_place) }
     @is_recent(goal, source, field) == (is_noted or (old self).is_recent(goal, source, field))
   }
 

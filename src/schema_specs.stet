@@ -103,15 +103,55 @@ pub spec fn Schema.count(self, goal: Goal, source: Str, name: Str, column_type: 
   @memory_of(goal, source)?.count(name, column_type) else 0
 }
 
+// How many of one record's fields can be sightings toward new columns.
+pub spec fn most_sightings(policy: Policy, source: Str) -> Int {
+  max(policy.memory, policy.quota_of(source))
+}
+
+// The field would be a sighting toward a new column, if it came early enough in its record.
+pub spec fn is_waiting(policy: Policy, columns: Columns, name: Str, value: Value) -> Bool {
+  not columns.has(name)
+    and name.size <= policy.max_name
+    and any each: ColumnType { each.holds(value) }
+}
+
+// How many of a record's first fields are waiting.
+pub spec fn waiting_among(policy: Policy, columns: Columns, record: Record, first: Int) -> Int {
+  record.entry_list()[..first.clamp(0, record.size)]
+    .count(each => is_waiting(policy, columns, each.key, each.value))
+}
+
+// The waiting fields ahead of this one haven't used up the record's sightings.
+pub spec fn is_early(
+  policy: Policy,
+  columns: Columns,
+  source: Str,
+  record: Record,
+  name: Str,
+) -> Bool {
+  opaque
+
+  record.keys().find(name) is some(at)
+    and waiting_among(policy, columns, record, at) < most_sightings(policy, source)
+}
+
 // Whether a record's field is a sighting for this type.
 pub spec fn Schema.is_sighting(
   self,
   goal: Goal,
+  source: Str,
   record: Record,
   name: Str,
   column_type: ColumnType,
 ) -> Bool {
-  record.get(name) is some(value) and @counts_for(goal, name, value, column_type)
+  record.get(name) is some(value)
+    and @counts_for(
+      goal,
+      name,
+      value,
+      column_type,
+      is_early(@policy, @columns, source, record, name),
+    )
 }
 
 spec fn Schema.counts_for(
@@ -120,9 +160,10 @@ spec fn Schema.counts_for(
   name: Str,
   value: Value,
   column_type: ColumnType,
+  has_place: Bool,
 ) -> Bool {
   match goal {
-    :column => @could_add(name) and column_type.holds(value)
+    :column => has_place and @could_add(name) and column_type.holds(value)
     :widening => @columns.get(name) is some(column) and would_widen(value, column, column_type)
   }
 }
@@ -135,7 +176,7 @@ pub spec fn Schema.has_counted(self, before: Schema, source: Str, record: Record
   every goal: Goal, other: Text, name: Text, each: ColumnType {
     earlier = before.count(goal, other, name, each)
     count = @count(goal, other, name, each)
-    if other == source and @is_sighting(goal, record, name, each) {
+    if other == source and @is_sighting(goal, source, record, name, each) {
       count == earlier + 1
     } else {
       count == earlier or (other == source and count == 0)
@@ -149,7 +190,7 @@ pub spec fn Schema.forgot_only_stale(self, before: Schema, source: Str, overflow
   opaque
 
   (every goal: Goal, name: Text {
-    @ages(before, goal, source, name, @sighted_in(goal, overflow))
+    @ages(before, goal, source, name, @sighted_in(goal, source, overflow))
   })
     and every goal: Goal, other: Text {
       other == source or identical(@memory_of(goal, other), before.memory_of(goal, other))
@@ -179,15 +220,15 @@ pub spec fn Schema.ages(
 }
 
 // The fields that are a sighting for some type.
-pub spec fn Schema.sighted_in(self, goal: Goal, record: Record) -> SpecSet<Text> {
+pub spec fn Schema.sighted_in(self, goal: Goal, source: Str, record: Record) -> SpecSet<Text> {
   opaque
 
   claim every name: Text {
-    result.has(name) == any each: ColumnType { @is_sighting(goal, record, name, each) }
+    result.has(name) == any each: ColumnType { @is_sighting(goal, source, record, name, each) }
   }
 
   SpecSet.of(record.keys())
-    .filter(name => any each: ColumnType { @is_sighting(goal, record, name, each) })
+    .filter(name => any each: ColumnType { @is_sighting(goal, source, record, name, each) })
 }
 
 // The fields that are pushing this one out of its source's memory.
@@ -228,9 +269,14 @@ pub spec fn Schema.stays_bounded(self, before: Schema, source: Str, overflow: Re
   opaque
 
   every goal: Goal {
+    noted = match goal {
+      :column => min(overflow.size, most_sightings(@policy, source))
+      :widening => overflow.size
+    }
+
     @recent_size(goal, source) < @policy.memory
       and @older_size(goal, source)
-        <= max(before.older_size(goal, source), before.recent_size(goal, source) + overflow.size)
+        <= max(before.older_size(goal, source), before.recent_size(goal, source) + noted)
   }
 }
 
@@ -304,6 +350,7 @@ spec fn Schema.is_reason(
   match reason {
     :untyped => every each: ColumnType { not each.holds(value) }
     :conflict => @columns.get(name) is some(column)
+      and (any each: ColumnType { each.holds(value) })
       and every each: ColumnType { not (column.column_type.fits_in(each) and each.holds(value)) }
     :unfamiliar => @could_add(name) and not is_due and any each: ColumnType { each.holds(value) }
     :over_quota => @could_add(name) and is_due and not has_quota
@@ -315,6 +362,13 @@ spec fn Schema.is_reason(
       and any each: ColumnType { each.holds(value) }
     :table_full => @could_add(name) and is_due and has_quota and not has_room
   }
+}
+
+// The overflow's fields are in the record's order, which decides the ones that are sightings.
+pub spec fn keeps_order(overflow: Record, names: [Text]) -> Bool {
+  opaque
+
+  overflow.keys() == names.filter(name => overflow.has(name))
 }
 
 // Each cell has exactly its column's type, so it can be inserted without a cast.
@@ -335,6 +389,25 @@ pub spec fn Accepted.suits(self, columns: Columns) -> Bool {
         not @changes.has(name)
       }
     }
+}
+
+proof fn one_more_keeps_order(before: Record, after: Record, fields: Record, name: Text) {
+  require not before.has(name)
+  require after.keys() == before.keys() or after.keys() == before.keys() + [name]
+
+  claim every at in 0..fields.size {
+    if fields.keys()[at] == name and keeps_order(before, fields.keys()[..at]) {
+      keeps_order(after, fields.keys()[..at + 1])
+    }
+  } by {
+    if fields.keys()[at] == name {
+      done = fields.keys()[..at]
+      prove not done.has(name)
+      filter_same(done, each => before.has(each), each => after.has(each))
+      prove fields.keys()[..at + 1] == done + [name]
+      filter_join(done, [name], each => after.has(each))
+    }
+  }
 }
 
 proof fn noting_then_forgetting_ages(
