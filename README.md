@@ -1,6 +1,6 @@
 # accrete
 
-A Stet package that grows a table's schema safely as unfamiliar records arrive. A field gets a column once its source has sent it often enough. A column widens once a source has needed that as often, and only if nothing is lost. Every other value goes to the row's overflow. Each source has a quota of columns. The members of nested objects can be fields too. The package does no I/O: it tells you which changes to make and what to store.
+A Stet package that grows a table's schema safely as unfamiliar records arrive. A field gets a column once its source has sent it often enough. A column widens once a source has needed that as often, and only if nothing is lost. Every other value goes to the row's overflow. Each source has a quota of columns, and the table may have a limit of its own. The members of nested objects can be fields too. The package does no I/O: it tells you which changes to make and what to store.
 
 ## Using it
 Add it with `stet add PATH/TO/THIS/FOLDER local/accrete`.
@@ -145,18 +145,19 @@ A member of an opened object is a field in all of these, under its full name.
 - No value goes to the overflow unless the reason given is true.
 
 ### Adding and widening columns
-Only accepted records count as sightings. A source's counts start again when it's forgotten, and every source's do at a restart.
+Only accepted records count as sightings. A source's counts start again when it's forgotten, and every source's do at a restart. Of a record's fields that overflow for want of a column, just the earliest are counted: as many as `memory`, or as the source's whole quota if that's more.
 
 - No column is added until one source has sent the field `sightings` times, with values that the column's type holds.
-- The field gets its column on that last sighting, unless its name is too long or the source's quota is used up. But the count may be lost if the source sends `memory` other unfamiliar fields between two sightings.
+- Once a field has been counted all but one of those times, it gets its column the next time, wherever it is in its record, unless its name is too long, the source's quota is used up or the table is full. But the count may be lost if the source sends `memory` other unfamiliar fields between two sightings.
 - No column widens until one source has sent `sightings` values that need the wider type, since the field has had its column.
 - The column widens on that last sighting, whatever quota the source has. But the count may be lost if the source sends `memory` other `too_wide` fields between two sightings.
 - A new column gets the narrowest type that holds the latest value and has enough sightings. `int64` counts as narrower than `float64`.
 - A column only widens for a value that it can't hold, to the narrowest type that holds both that value and all of the old type's values. A cell that's cast to that type keeps its value.
-- A lone source that keeps sending one record is never rejected, if the names are new and fit `max_name`, a type holds each value, and it has quota for them all. Every field has its column after `sightings` records, however small `memory` is.
+- A lone source that keeps sending one record is never rejected, if the names are new and fit `max_name`, a type holds each value, and there's quota and room in the table for them all. Every field has its column after `sightings` records, however small `memory` is.
 
-### Quotas and restarts
+### Quotas, full tables and restarts
 - No source adds more columns than its quota, however it nests its fields and however often it's forgotten. Its columns that were passed to `Schema.new` count too. No field is `over_quota` until the quota is used up.
+- No column is added that takes a table past `max_columns`. No field is `table_full` unless the record leaves the table full and its source with quota to spare.
 - A restart from the same columns keeps every row valid and refills no quota, whatever `depth` and `whole` become. It can only be refused if the new policy lowers a source's quota. Taking a source out of `quotas` can do that, even if it has been forgotten.
 
 ### Rejecting and saving
@@ -167,7 +168,8 @@ Only accepted records count as sightings. A source's counts start again when it'
 
 ### Memory and forgetting
 - No new column has a name longer than `max_name`, and a schema remembers no such field name, other than those of its columns.
-- For each source, a schema holds fewer unfamiliar names than twice `memory` plus the number of fields in that source's largest overflow. Its `too_wide` names have the same bound again, and are all names of columns.
+- However wide its records, a schema holds fewer unfamiliar names for a source than three times `memory` plus that source's quota.
+- It also holds fewer than twice `memory` plus the number of fields in that source's largest overflow. Its `too_wide` names have this second bound again, and are all names of columns.
 - Once a source is forgotten, the schema holds no sightings for it, toward new columns or wider ones, until it sends again. The columns, the policy, every source's quota and every other source's sightings are exactly as they were.
 - Forgetting a source changes nothing at all if it has had no record accepted since the schema began, or since it was last forgotten.
 
@@ -179,16 +181,17 @@ Only accepted records count as sightings. A source's counts start again when it'
 - `accept_with` is proved with three stand-ins for your `save`: one that does nothing, one that may fail, and one that also records what it's given.
 
 ## What's only tested
-- That the earliest fields in a record get the last of a quota.
+- That the earliest fields in a record get the last of a quota, and the last places in a table.
 - The numbers that `Rejected` gives.
 - Reading and writing JSON, its numbers and `opened`, and that a `json` cell loads back at any depth.
 - That columns stay in the order that they were added, as records are accepted.
 - That an opened object's members take its place in the record's order, the order of `opened`, what's in `unopened`, and what `row.get` gives for an opened object. Those are tried against a plain model, on trees whose names clash.
 - What's rebuilt from an odd row that no schema made, and that it doesn't crash. Each index and lookup in putting its members back is proved safe.
 - That an object of 100,000 members, or 100,000 small objects, is accepted and rebuilt. [test/flood.stet](test/flood.stet) does both in seconds.
+- That a record of a million new names is accepted in seconds, which test/flood.stet tries.
 - That forgetting is quick among 100,000 sources, which test/flood.stet also tries. That the memory is really freed was measured by hand: 1,000 sources that each sent 5,000 names and were forgotten in turn took 4 MB at most.
 - That a field which got a cell gets one again if its record is resent, and still has that field.
-- Whole streams, against a plain model and a stand-in database. They have failed saves, restarts under new policies, forgotten sources, sources with their own quotas, long names, widenings, opened objects, and memory that fills up.
+- Whole streams, against a plain model and a stand-in database. They have failed saves, restarts under new policies, forgotten sources, sources with their own quotas, full tables, wide records, long names, widenings, opened objects, and memory that fills up.
 
 ## What's checked at run time
 `Number.from_float` takes only finite numbers, a policy's numbers have to be in range, and a counter panics rather than overflow.
