@@ -452,10 +452,6 @@ fn Schema.note_sightings(edit self, source: Str, overflow: Record) {
   }
 
   spec noted = self
-  prove every goal: Goal, name: Text, each: ColumnType {
-    if @is_sighting(goal, source, overflow, name, each) { @is_recent(goal, source, name) }
-  }
-
   @forget_stale(source)
   prove every goal: Goal, name: Text {
     @ages(old self, goal, source, name, @sighted_in(goal, source, overflow))

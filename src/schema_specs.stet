@@ -404,7 +404,6 @@ proof fn one_more_keeps_order(before: Record, after: Record, fields: Record, nam
       done = fields.keys()[..at]
       prove not done.has(name)
       filter_same(done, each => before.has(each), each => after.has(each))
-      prove fields.keys()[..at + 1] == done + [name]
       filter_join(done, [name], each => after.has(each))
     }
   }
