@@ -200,7 +200,7 @@ pub fn Schema.accept_with<E>(
   claim if succeeds { @stays_bounded(old self, source, result.row.overflow) }
 
   accepted = @examine(source, record)
-  if @policy.max_overflow is some(max_overflow) {
+  if @policy.max_overflow is some(max_overflow) and accepted.reasons.size > max_overflow {
     overflow = @counted_overflow(source, accepted)
     if overflow > max_overflow { fail Rejected { overflow, max_overflow } }
   }

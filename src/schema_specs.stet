@@ -9,6 +9,8 @@ pub spec fn Schema.rejects(self, source: Str, record: Record) -> Bool {
 // The fields that count toward `max_overflow`. Those that share the allowance only do beyond the
 // quota that would be left.
 pub spec fn Schema.excess(self, source: Str, accepted: Accepted) -> Int {
+  claim if additions(accepted.changes) <= @quota_left(source) { result <= accepted.reasons.size }
+
   spare_quota = @quota_left(source) - additions(accepted.changes)
   reasons = accepted.reasons.entry_list()
   reasons.count(each => @always_counts(each.key, each.value))
