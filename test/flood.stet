@@ -1,6 +1,7 @@
 // Runs a careless sender at full size through an optimized build, beside an honest one.
 import accrete { Policy, Record, Row, Schema, Value }
 import json
+import /tests/saved_row { reloaded }
 
 // A record of fields that are named for consecutive ids.
 fn numbered_fields(first: Int, count: Int) -> Record {
@@ -58,13 +59,7 @@ fn grow_a_wide_table() {
 // Returns the row, after checking that it can be stored, loaded and rebuilt.
 fn send_nested(policy: Policy, text: Str) -> Row {
   var schema = Schema.new(policy)
-  row = schema.accept("nester", accrete.parse_record(text)).row
-  loaded = Row {
-    cells: row.cells,
-    overflow: accrete.parse_record(accrete.encode_record(row.overflow)),
-    opened: accrete.parse_opened(accrete.encode_opened(row.opened)),
-  }
-
+  loaded = reloaded(schema.accept("nester", accrete.parse_record(text)).row)
   if not schema.is_valid(loaded) { panic("a loaded row isn't valid") }
   if json.normalize(accrete.encode_record(loaded.rebuild())) != json.normalize(text) {
     panic("a nested record wasn't rebuilt")

@@ -7,6 +7,7 @@ import accrete {
 }
 import json
 import random
+import ./saved_row { SavedRow }
 
 table Sample | text: Str              | held_by: Str {
   small      | "7"                    | "int32 int64 float64"
@@ -241,7 +242,6 @@ fn Model.forget(edit self, source: Source, name: Str) {
 // Like a strict database, it takes only cells of their column's exact type, casts the ones that it
 // has when a column widens, and keeps the overflow and the opened names as JSON text.
 type Database { columns: Columns, rows: List<SavedRow> = [] }
-data SavedRow { cells: Map<Text, Cell>, overflow: Text, opened: Text }
 
 fn Database.save(edit self, source: Str, accepted: Accepted) {
   for name, change in accepted.changes {
@@ -263,11 +263,7 @@ fn Database.save(edit self, source: Str, accepted: Accepted) {
   expect accepted.row.cells.all(
     (name, cell) => @columns.get(name)?.column_type == cell.column_type()
   )
-  @rows.push(SavedRow {
-    cells: accepted.row.cells,
-    overflow: accrete.encode_record(accepted.row.overflow),
-    opened: accrete.encode_opened(accepted.row.opened),
-  })
+  @rows.push(SavedRow.of(accepted.row))
 }
 
 // The rarer things that a stream can reach.
@@ -440,14 +436,7 @@ fn check_stream(limits: Limits, declared: [Name], stream: [Step]) -> Set<Event> 
     again = run.schema.examine(arrival.source.name, accrete.parse_record(arrival.json()))
     expect run.rows[at].cells.all((name, _) => again.row.cells.has(name) == fields.has(name))
 
-    saved = run.database.rows[at]
-    loaded = Row {
-      cells: saved.cells,
-      overflow: accrete.parse_record(saved.overflow),
-      opened: accrete.parse_opened(saved.opened),
-    }
-
-    for row in [run.rows[at], loaded] {
+    for row in [run.rows[at], run.database.rows[at].load()] {
       expect run.schema.is_valid(row)
       expect json.normalize(accrete.encode_record(row.rebuild())) == json.normalize(arrival.json())
       stored = arrival.fields_with(row.opened)

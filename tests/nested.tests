@@ -2,22 +2,9 @@
 
 import accrete { Accepted, Cell, ColumnType, Policy, Rejected, Row, Schema, Value }
 import json
+import ./saved_row { reloaded }
 
 const eager = Policy { sightings: 1, quota: 9 }
-
-// Writes out all that a database would keep as JSON, and reads it back.
-fn reloaded(row: Row) -> Row {
-  var cells = Map<Text, Cell>()
-  for name, cell in row.cells {
-    cells[name] = ColumnType.json.cell_for(Value.parse(cell.value().json())) else cell
-  }
-
-  Row {
-    cells,
-    overflow: accrete.parse_record(accrete.encode_record(row.overflow)),
-    opened: accrete.parse_opened(accrete.encode_opened(row.opened)),
-  }
-}
 
 fn expect_rebuilt(schema: Schema, row: Row, text: Str) {
   for each in [row, reloaded(row)] {
