@@ -1,70 +1,58 @@
 // Tables that have no room for another column.
 
-import accrete { Accepted, Column, Columns, Policy, Reason, Rejected, Schema }
-
-fn int32_columns(names: [Str]) -> Columns {
-  Map.of(names, name => (Text(name), Column { column_type: :int32 }))
-}
-
-data TableFull {}
-
-fn send(edit schema: Schema, source: Str, text: Str) -> Accepted {
-  record = accrete.parse_record(text)
-  accepted = schema.accept(source, record)
-  expect schema.is_valid(accepted.row) and accepted.row.rebuild() == record
-  accepted
-}
+import accrete { Accepted, Policy, Reason, Rejected, Schema }
+import ./helpers { NotSaved, declared, expect_rebuilt, send }
 
 fn save_without_room(accepted: Accepted) {
-  if accepted.changes.any((_, change) => change is :add(_)) { fail TableFull {} }
+  if accepted.changes.any((_, change) => change is :add(_)) { fail NotSaved {} }
 }
 
 test "a full table loses no events, and its columns still widen" {
   policy = Policy { sightings: 3, quota: 9, max_columns: 2, max_overflow: 0 }
-  var schema = Schema.new(policy, int32_columns(["x", "y"]))
-  record = accrete.parse_record(`{"x":1,"z":1}`)
+  var schema = Schema.new(policy, declared(:int32, ["x", "y"]))
+  text = `{"x":1,"z":1}`
   for sent in 0..1000 {
-    accepted = schema.accept_with("web", record, save_without_room)
+    accepted = schema.accept_with("web", accrete.parse_record(text), save_without_room)
     reason: Reason = if sent < 2 { :unfamiliar } else { :table_full }
     expect accepted.changes.is_empty() and accepted.reasons == Map.of_pairs([("z", reason)])
-    expect schema.is_valid(accepted.row) and accepted.row.rebuild() == record
+    expect_rebuilt(schema, accepted.row, text)
   }
 
   expect schema.quota_left("web") == 9 and schema.sightings("web", "z", :int32) == 1000
 
   for _ in 0..2 {
-    expect send(edit schema, "web", `{"x":0.5}`).reasons["x"] == :too_wide
+    expect send(edit schema, `{"x":0.5}`).reasons["x"] == :too_wide
   }
 
-  expect send(edit schema, "web", `{"x":0.5}`).changes["x"] == :widen(:float64)
+  expect send(edit schema, `{"x":0.5}`).changes["x"] == :widen(:float64)
 }
 
 test "the earliest fields get the last places, and a used-up quota is named first" {
   var schema = Schema.new(Policy { sightings: 1, quota: 2, max_columns: 3 })
-  first = send(edit schema, "a", `{"p":1,"q":1,"r":1}`)
+  first = send(edit schema, `{"p":1,"q":1,"r":1}`, "a")
   expect first.changes.keys() == ["p", "q"] and first.reasons == Map.of_pairs([("r", :over_quota)])
 
   text = `{"s":1,"t":1,"u":1}`
   var strict = Schema.new(Policy { ..schema.policy, max_overflow: 0 }, schema.columns)
-  expect send(edit strict, "b", text) fails Rejected { overflow: 1, max_overflow: 0 }
+  expect send(edit strict, text, "b") fails Rejected { overflow: 1, max_overflow: 0 }
   expect strict.columns.keys() == ["p", "q"]
 
-  second = send(edit schema, "b", text)
+  second = send(edit schema, text, "b")
   expect second.changes.keys() == ["s"] and schema.quota_left("b") == 1
   expect second.reasons == Map.of_pairs([("t", :table_full), ("u", :table_full)])
-  expect send(edit schema, "a", `{"r":1}`).reasons["r"] == :over_quota
+  expect send(edit schema, `{"r":1}`, "a").reasons["r"] == :over_quota
 }
 
 test "a schema may start with more columns than max_columns, and then adds none" {
   text = `{"x":1,"y":2,"z":3}`
   policy = Policy { sightings: 1, quota: 9, max_columns: 1 }
-  var schema = Schema.new(policy, int32_columns(["x", "y"]))
-  accepted = send(edit schema, "web", text)
+  var schema = Schema.new(policy, declared(:int32, ["x", "y"]))
+  accepted = send(edit schema, text)
   expect accepted.row.cells.keys() == ["x", "y"] and accepted.reasons["z"] == :table_full
 
   schema = Schema.new(Policy { ..policy, max_columns: 3 }, schema.columns)
-  expect send(edit schema, "web", text).changes == Map.of_pairs([("z", :add(:int32))])
+  expect send(edit schema, text).changes == Map.of_pairs([("z", :add(:int32))])
 
   schema = Schema.new(Policy { ..policy, max_columns: 0 })
-  expect send(edit schema, "web", text).reasons.values() == [Reason.table_full; 3]
+  expect send(edit schema, text).reasons.values() == [Reason.table_full; 3]
 }

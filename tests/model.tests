@@ -7,6 +7,7 @@ import accrete {
 }
 import json
 import random
+import ./helpers { NotSaved }
 import ./saved_row { SavedRow }
 
 table Sample | text: Str              | held_by: Str {
@@ -31,7 +32,6 @@ type Several = Int where 1 <= it <= 4
 type Places = Int where 0 <= it <= 7
 data Arrival { source: Source, fields: Map<Name, Sample>, save_fails: Bool }
 data Outcome { changes: Map<Text, Change> = Map(), reasons: Map<Text, Reason> = Map() }
-data NotSaved {}
 
 // A policy with numbers so small that a stream reaches them. With no `memory` or `max_name`, it has
 // the default.

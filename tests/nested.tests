@@ -1,36 +1,12 @@
 // Records whose objects are opened, from their arrival to a row that's stored and loaded again.
 
-import accrete { Accepted, Cell, ColumnType, Policy, Rejected, Row, Schema, Value }
-import json
+import accrete { Accepted, Policy, Rejected, Row, Schema, Value }
+import ./helpers { changes, eager, expect_rebuilt, send }
 import ./saved_row { reloaded }
-
-const eager = Policy { sightings: 1, quota: 9 }
-
-fn expect_rebuilt(schema: Schema, row: Row, text: Str) {
-  for each in [row, reloaded(row)] {
-    expect schema.is_valid(each)
-    expect json.normalize(accrete.encode_record(each.rebuild())) == json.normalize(text)
-  }
-}
-
-fn send(edit schema: Schema, text: Str) -> Accepted {
-  accepted = schema.accept("web", accrete.parse_record(text))
-  expect_rebuilt(schema, accepted.row, text)
-  accepted
-}
 
 fn send_first(policy: Policy, text: Str) -> Accepted {
   var schema = Schema.new(policy)
   send(edit schema, text)
-}
-
-fn changes(accepted: Accepted) -> Text {
-  accepted.changes
-    .map((name, change) => match change {
-      :add(column_type) => "{name} as {column_type.name}"
-      :widen(column_type) => "{name} to {column_type.name}"
-    })
-    .join(", ")
 }
 
 const event = `{"id":1,"ctx":{"ip":"x","os":{"name":"iOS"},"tags":[{"k":1}],"extra":{}}}`
