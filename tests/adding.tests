@@ -1,7 +1,7 @@
 // How a field earns its column, and which type that gets.
 
 import accrete { Change, Policy, Schema }
-import ./helpers { send }
+import ./helpers { changes, send, usual }
 
 // Sends each value as the field n, and returns the change that each one caused.
 fn changes_for(values: [Str]) -> List<Change?> {
@@ -30,4 +30,17 @@ test "sightings are counted for each source, and a column is shared by all" {
 
   expect send(edit schema, `{"n":2}`, "app").changes["n"] == :add(:int32)
   expect send(edit schema, `{"n":3}`, "kiosk").row.cells["n"] == :int32(3)
+}
+
+test "a column's type goes by its first values, and later ones may conflict for good" {
+  var schema = Schema.new(usual)
+  for text in [`{"id":0.5,"t":3000000000.0}`, `{"id":1,"t":3000000001.0}`] {
+    expect changes(send(edit schema, text)) == ""
+  }
+
+  expect changes(send(edit schema, `{"id":2,"t":3000000002.0}`)) == "id as float64, t as int64"
+  for _ in 0..4 {
+    expect send(edit schema, `{"id":9007199254740993,"t":3000000002.5}`).reasons
+      == Map.of_pairs([("id", :conflict), ("t", :conflict)])
+  }
 }

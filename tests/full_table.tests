@@ -1,7 +1,7 @@
 // Tables that have no room for another column.
 
 import accrete { Accepted, Policy, Reason, Rejected, Schema }
-import ./helpers { NotSaved, declared, expect_rebuilt, send }
+import ./helpers { NotSaved, changes, declared, eager, expect_rebuilt, send }
 
 fn save_without_room(accepted: Accepted) {
   if accepted.changes.any((_, change) => change is :add(_)) { fail NotSaved {} }
@@ -55,4 +55,23 @@ test "a schema may start with more columns than max_columns, and then adds none"
 
   schema = Schema.new(Policy { ..policy, max_columns: 0 })
   expect send(edit schema, text).reasons.values() == [Reason.table_full; 3]
+}
+
+test "an opened object takes no room in a table" {
+  var schema = Schema.new(Policy { ..eager, depth: 1, max_columns: 2 })
+  accepted = send(edit schema, `{"p":{"x":1,"y":2,"z":3},"q":4}`)
+  expect accepted.row.opened == ["p"] and changes(accepted) == "p.x as int32, p.y as int32"
+  expect accepted.reasons == Map.of_pairs([("p.z", :table_full), ("q", :table_full)])
+  expect schema.quota_left("web") == 7 and schema.sightings("web", "q", :int32) == 1
+}
+
+test "a failed save takes no room in a table, and forgetting a source frees none" {
+  var schema = Schema.new(Policy { ..eager, max_columns: 1 })
+  record = accrete.parse_record(`{"x":1}`)
+  expect schema.accept_with("a", record, _ => fail NotSaved {}) fails NotSaved {}
+  expect changes(send(edit schema, `{"y":1}`, "b")) == "y as int32"
+  schema.forget_source("b")
+
+  expect send(edit schema, `{"x":1}`, "a").reasons["x"] == :table_full
+  expect schema.quota_left("a") == 9
 }

@@ -1,7 +1,7 @@
 // Which of a wide record's fields are sightings, and when sightings age out.
 
-import accrete { Policy, Schema, Value }
-import ./helpers { declared, send }
+import accrete { ColumnType, Policy, Reason, Schema, Value }
+import ./helpers { changes, declared, send }
 
 test "a record with more fields than the policy's memory still gets them admitted" {
   var schema = Schema.new(Policy { sightings: 3, quota: 10, memory: 1 })
@@ -94,4 +94,16 @@ test "a flood of too-wide fields is forgotten, though not within one record" {
   text = `{"a":0.5,"b":0.5,"c":0.5,"d":0.5}`
   _ = send(edit schema, text)
   expect send(edit schema, text).changes.keys() == ["a", "b", "c", "d"]
+}
+
+test "a field that always comes too late in its record has no sightings, until it comes early" {
+  var schema = Schema.new(Policy { sightings: 2, quota: 1, memory: 2 })
+  for text in [`{"a":1,"b":1,"z":1}`, `{"c":1,"d":1,"z":1}`, `{"e":1,"f":1,"z":1}`] {
+    expect send(edit schema, text).reasons.values() == [Reason.unfamiliar; 3]
+  }
+
+  expect ColumnType.all.all(each => schema.sightings("web", "z", each) == 0)
+
+  expect send(edit schema, `{"z":1,"g":1,"h":1}`).reasons.values() == [Reason.unfamiliar; 3]
+  expect changes(send(edit schema, `{"i":1,"j":1,"z":1}`)) == "z as int32"
 }

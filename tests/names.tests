@@ -1,7 +1,7 @@
 // Which names can have columns.
 
 import accrete { ColumnType, Policy, Rejected, Schema }
-import ./helpers { declared, send }
+import ./helpers { changes, declared, eager, send }
 
 test "a new name may have max_name bytes, and a longer one counts toward max_overflow" {
   text = `{"abcd":1,"abcde":1,"éé":1,"ééa":1,"vwxyz":null}`
@@ -44,4 +44,12 @@ test "long names don't push other fields out of memory" {
   _ = send(edit schema, `{"n":1}`)
   for i in 0..3 { _ = send(edit schema, "\{\"junk {i}\":1\}") }
   expect send(edit schema, `{"n":1}`).changes["n"] == :add(:int32)
+}
+
+test "a name or a text may hold a NUL, and names that differ in case are different" {
+  var schema = Schema.new(eager)
+  accepted = send(edit schema, `{"a\u0000b":"x\u0000","A":1,"a":2}`)
+  expect changes(accepted) == "a\0b as text, A as int32, a as int32"
+  expect schema.columns.keys() == ["a\0b", "A", "a"]
+  expect accepted.row.cells["a\0b"] == :text("x\0")
 }

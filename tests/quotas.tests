@@ -1,7 +1,7 @@
 // How many columns a source may add, before and after a restart.
 
 import accrete { Column, Policy, QuotaTooLow, Schema }
-import ./helpers { send }
+import ./helpers { changes, eager, send }
 
 test "a record can use up a quota, and its other new fields go to the overflow" {
   var schema = Schema.new(Policy { sightings: 1, quota: 2 })
@@ -26,5 +26,20 @@ test "a restart doesn't refill a quota, and can't set one below what's been used
   expect Schema.new(Policy { ..schema.policy, quota: 5 }, schema.columns).quota_left("web") == 3
   expect Schema.new(Policy { ..schema.policy, quota: 1 }, schema.columns) fails QuotaTooLow {
     source: "web",
+  }
+}
+
+test "a restart needs quota for the columns of a source that was forgotten" {
+  policy = Policy { ..eager, quota: 0 }
+  var schema = Schema.new(Policy { ..policy, quotas: Map.of_pairs([("trial", 5)]) })
+  expect changes(send(edit schema, `{"x":1}`, "trial")) == "x as int32"
+  schema.forget_source("trial")
+
+  lowered = Policy { ..policy, quotas: Map.of_pairs([("trial", 1)]) }
+  expect Schema.new(lowered, schema.columns).quota_left("trial") == 0
+
+  expect Schema.new(policy, schema.columns) fails QuotaTooLow { source: "trial" }
+  _ = Schema.new(policy, schema.columns) catch refusal {
+    expect "{refusal}" == `"trial" has already added more columns than its quota allows`
   }
 }

@@ -1,7 +1,7 @@
 // Which fields count toward `max_overflow`, and what becomes of a record with too many.
 
 import accrete { Change, Column, ColumnType, Columns, Policy, Reason, Rejected, Schema }
-import ./helpers { send }
+import ./helpers { changes, eager, send }
 
 test "a record with too much overflow is rejected, and changes nothing" {
   var schema = Schema.new(Policy { sightings: 2, quota: 2, max_overflow: 2 })
@@ -90,5 +90,17 @@ test "an untyped field with no column shares the spare quota, if its name fits" 
   expect send(edit schema, `{"a":null,"b":null,"c":null}`) fails Rejected {
     overflow: 1,
     max_overflow: 0,
+  }
+}
+
+test "a member's column excuses its null, but not its object's" {
+  var schema = Schema.new(Policy { ..eager, quota: 1, max_overflow: 0, depth: 1 })
+  expect changes(send(edit schema, `{"a":{"b":1}}`)) == "a.b as int32"
+  for text in [`{"a":{"b":null}}`, `{"a.b":null}`] {
+    expect send(edit schema, text).reasons == Map.of_pairs([("a.b", :untyped)])
+  }
+
+  for text in [`{"a":null}`, `{"a":{}}`] {
+    expect send(edit schema, text) fails Rejected { overflow: 1, max_overflow: 0 }
   }
 }
