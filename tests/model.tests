@@ -2,8 +2,8 @@
 // caller's database.
 
 import accrete {
-  Accepted, Cell, Change, Column, ColumnType, Columns, Policy, QuotaTooLow, Reason, Rejected, Row,
-  Schema,
+  Accepted, Cell, Change, Column, ColumnType, Columns, Policy, QuotaTooLow, Reason, Record,
+  Rejected, Row, Schema,
 }
 import json
 import random
@@ -288,6 +288,38 @@ type Event =
   | too_wide_source_forgotten
   | forgotten_with_columns
 
+// The events that an accepted record reached.
+fn Outcome.events(self, limits: Limits, source: Source, record: Record) -> List<Event> {
+  var events = List<Event>()
+  for name, change in @changes {
+    match change {
+      :add(_) => if not record.has(name) { events.push(:member_added) }
+      :widen(_) => {
+        events.push(:widening)
+        if limits.sightings > 1 { events.push(:earned_widening) }
+      }
+    }
+  }
+
+  for name, reason in @reasons {
+    match reason {
+      :long_name => events.push(:long_name)
+      :table_full => events.push(:table_full)
+      :too_wide => events.push(:too_wide)
+      :over_quota => {
+        if limits.quotas.has(source) { events.push(:own_quota_used_up) }
+        if not record.has(name) { events.push(:member_over_quota) }
+      }
+      :untyped | :conflict | :unfamiliar => {}
+    }
+  }
+
+  new_fields = @reasons.count((_, reason) => reason is :unfamiliar | :over_quota | :table_full)
+  if new_fields > limits.most_sightings(source) { events.push(:wide_record) }
+  if limits.max_overflow is some(limit) and @reasons.size > limit { events.push(:excused_overflow) }
+  events
+}
+
 type Run {
   schema: Schema,
   model: Model,
@@ -325,33 +357,7 @@ fn Run.arrive(edit self, arrival: Arrival) {
 
     @rows.push(examined.row)
     @model = next
-    if @model.limits.max_overflow is some(limit) and outcome.reasons.size > limit {
-      @reached.add(:excused_overflow)
-    }
-
-    if outcome.reasons.values().has(:long_name) { @reached.add(:long_name) }
-    if outcome.reasons.values().has(:table_full) { @reached.add(:table_full) }
-    waiting =
-      outcome.reasons.count((_, reason) => reason is :unfamiliar | :over_quota | :table_full)
-    if waiting > @model.limits.most_sightings(arrival.source) { @reached.add(:wide_record) }
-
-    if outcome.reasons.values().has(:too_wide) { @reached.add(:too_wide) }
-    if outcome.changes.any((_, change) => change is :widen(_)) {
-      @reached.add(:widening)
-      if @model.limits.sightings > 1 { @reached.add(:earned_widening) }
-    }
-
-    if outcome.reasons.values().has(:over_quota) and @model.limits.quotas.has(arrival.source) {
-      @reached.add(:own_quota_used_up)
-    }
-
-    if outcome.changes.any((name, change) => change is :add(_) and not record.has(name)) {
-      @reached.add(:member_added)
-    }
-
-    if outcome.reasons.any((name, reason) => reason == :over_quota and not record.has(name)) {
-      @reached.add(:member_over_quota)
-    }
+    @reached.extend(outcome.events(@model.limits, arrival.source, record))
   }
 }
 
