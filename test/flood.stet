@@ -1,4 +1,5 @@
-// Runs a careless sender at full size through an optimized build, beside an honest one.
+// Runs very large inputs through an optimized build: floods of names, wide records, large objects
+// and many sources.
 import accrete { Policy, Record, Row, Schema, Value }
 import json
 import /tests/saved_row { reloaded }
@@ -131,6 +132,31 @@ fn forget_sources_as_they_go() {
   }
 }
 
+fn flood_with_one_off_names(edit schema: Schema) {
+  for round in 0..1000 {
+    send(edit schema, "careless", numbered_fields(round * 1000, 1000))
+    send(edit schema, "honest", accrete.parse_record("\{\"page\":\"/\",\"ms\":{round}.5\}"))
+  }
+
+  if schema.columns.keys() != ["page", "ms"] { panic("only the honest fields should have columns") }
+}
+
+fn repeat_a_wide_record(edit schema: Schema) {
+  earlier_columns = schema.columns.size
+  wide = numbered_fields(0, 100_000)
+  for _ in 0..4 { send(edit schema, "careless", wide) }
+  if schema.columns.size != earlier_columns + schema.policy.quota {
+    panic("the careless source should have added just its quota")
+  }
+}
+
+// These share a schema, so that the wide record arrives in a memory that has been flooded.
+fn run_a_careless_source_beside_an_honest_one() {
+  var schema = Schema.new(Policy { sightings: 3, quota: 50 })
+  flood_with_one_off_names(edit schema)
+  repeat_a_wide_record(edit schema)
+}
+
 fn main() {
   flood_with_long_names()
   send_a_million_names_at_once()
@@ -139,21 +165,5 @@ fn main() {
   rebuild_an_odd_row()
   forget_many_sources()
   forget_sources_as_they_go()
-
-  var schema = Schema.new(Policy { sightings: 3, quota: 50 })
-
-  // A million names that never repeat.
-  for round in 0..1000 {
-    send(edit schema, "careless", numbered_fields(round * 1000, 1000))
-    send(edit schema, "honest", accrete.parse_record("\{\"page\":\"/\",\"ms\":{round}.5\}"))
-  }
-
-  if schema.columns.keys() != ["page", "ms"] { panic("only the honest fields should have columns") }
-
-  // One very wide record that does repeat.
-  wide = numbered_fields(0, 100_000)
-  for _ in 0..4 { send(edit schema, "careless", wide) }
-  if schema.columns.size != 2 + 50 {
-    panic("the careless source should have added just its quota")
-  }
+  run_a_careless_source_beside_an_honest_one()
 }
