@@ -594,7 +594,7 @@ proof fn needed_widening_is_made_or_awaited(
 // However many names a source floods it with, a schema holds fewer than twice `memory` of them,
 // beyond one record's overflow. That goes for fields that need a column, and again for those that
 // need a wider one. Once the source is forgotten, it holds none until the source sends again.
-pub fn a_flood_is_forgotten(
+pub fn a_flood_takes_bounded_memory(
   policy: Policy,
   columns: Columns,
   source: Str,
@@ -636,7 +636,7 @@ pub fn a_flood_is_forgotten(
 
 // However wide a source's records are, the policy alone bounds how many of its unfamiliar names a
 // schema holds.
-pub fn no_record_is_too_wide_to_forget(
+pub fn the_policy_bounds_unfamiliar_names(
   policy: Policy,
   columns: Columns,
   source: Str,
@@ -696,7 +696,7 @@ proof fn accepting_ages(
   name: Str,
   overflow: Record,
 ) {
-  require after.forgot_only_stale(before, source, overflow)
+  require after.aged_out_only_stale(before, source, overflow)
 
   claim after.ages(before, goal, source, name, after.sighted_in(goal, source, overflow))
 }

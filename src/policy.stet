@@ -23,7 +23,7 @@ pub data Policy {
   // would have quota left after the record.
   max_overflow: Size? = none,
 
-  // A field's sightings may be forgotten once its source has sent this many other unfamiliar fields
+  // A field's sightings may age out once its source has sent this many other unfamiliar fields
   // since the last one. Those toward a widening have as much memory again, for too-wide fields.
   // Only the earliest of a record's fields are sightings toward new columns: this many, or as many
   // as the source's whole quota if that's more.

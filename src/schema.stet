@@ -177,7 +177,7 @@ pub fn Schema.accept(edit self, source: Str, record: Record) -> Accepted fails R
   claim if fails { identical(self, old self) } else { @follows(old self, source, fields, result) }
   claim if succeeds { identical(result, (old self).examine(source, record)) }
   claim if succeeds { @has_counted(old self, source, result.row.overflow) }
-  claim if succeeds { @forgot_only_stale(old self, source, result.row.overflow) }
+  claim if succeeds { @aged_out_only_stale(old self, source, result.row.overflow) }
   claim if succeeds { @stays_bounded(old self, source, result.row.overflow) }
 
   @accept_with(source, record, _ => {})
@@ -196,7 +196,7 @@ pub fn Schema.accept_with<E>(
   claim if fails { identical(self, old self) } else { @follows(old self, source, fields, result) }
   claim if succeeds { identical(result, (old self).examine(source, record)) }
   claim if succeeds { @has_counted(old self, source, result.row.overflow) }
-  claim if succeeds { @forgot_only_stale(old self, source, result.row.overflow) }
+  claim if succeeds { @aged_out_only_stale(old self, source, result.row.overflow) }
   claim if succeeds { @stays_bounded(old self, source, result.row.overflow) }
 
   accepted = @examine(source, record)
@@ -395,7 +395,7 @@ fn Schema.commit(edit self, source: Str, accepted: Accepted) {
   }
 
   claim @has_counted(old self, source, accepted.row.overflow)
-  claim @forgot_only_stale(old self, source, accepted.row.overflow)
+  claim @aged_out_only_stale(old self, source, accepted.row.overflow)
   claim @stays_bounded(old self, source, accepted.row.overflow)
 
   count = apply(edit @columns, source, accepted.changes)
@@ -409,7 +409,7 @@ fn Schema.commit(edit self, source: Str, accepted: Accepted) {
 
 fn Schema.note_sightings(edit self, source: Str, overflow: Record) {
   claim @has_counted(old self, source, overflow)
-  claim @forgot_only_stale(old self, source, overflow)
+  claim @aged_out_only_stale(old self, source, overflow)
   claim @stays_bounded(old self, source, overflow)
 
   // Memory is only freed between records, so one record mustn't bring too many names. There's a
@@ -452,11 +452,11 @@ fn Schema.note_sightings(edit self, source: Str, overflow: Record) {
   }
 
   spec noted = self
-  @forget_stale(source)
+  @age_out(source)
   prove every goal: Goal, name: Text {
     @ages(old self, goal, source, name, @sighted_in(goal, source, overflow))
   } by {
-    noting_then_forgetting_ages(
+    noting_then_aging_out(
       old self,
       noted,
       self,
@@ -509,7 +509,7 @@ fn Schema.note_field(edit self, source: Str, name: Str, value: Value, edit place
   }
 }
 
-fn Schema.forget_stale(edit self, source: Str) {
+fn Schema.age_out(edit self, source: Str) {
   claim every goal: Goal, name: Text, each: ColumnType {
     @count(goal, source, name, each) == (old self).count(goal, source, name, each)
       or (@count(goal, source, name, each) == 0
@@ -531,8 +531,8 @@ fn Schema.forget_stale(edit self, source: Str) {
         <= max((old self).older_size(goal, source), (old self).recent_size(goal, source))
   }
 
-  if edit @seen.get(source) is some(sightings) { sightings.forget_stale(@policy.memory) }
-  if edit @seen_too_wide.get(source) is some(sightings) { sightings.forget_stale(@policy.memory) }
+  if edit @seen.get(source) is some(sightings) { sightings.age_out(@policy.memory) }
+  if edit @seen_too_wide.get(source) is some(sightings) { sightings.age_out(@policy.memory) }
 }
 
 // The type that a field's column would have to widen to, to hold this value.

@@ -94,7 +94,7 @@ pub spec fn Schema.is_stranger(self, source: Str) -> Bool {
   @memory_of(:column, source) is none and @memory_of(:widening, source) is none
 }
 
-// Every other source has the same sightings as before, and each is just as near to being forgotten.
+// Every other source has the same sightings as before, and each is just as near to aging out.
 pub spec fn Schema.remembers_others_as(self, before: Schema, source: Str) -> Bool {
   every goal: Goal, other: Text {
     other == source or identical(@memory_of(goal, other), before.memory_of(goal, other))
@@ -171,7 +171,7 @@ spec fn Schema.counts_for(
 }
 
 // Each of the record's sightings was counted once, for this source alone. Any other count is as it
-// was, unless it's this source's and has been forgotten.
+// was, unless it's this source's and has aged out.
 pub spec fn Schema.has_counted(self, before: Schema, source: Str, record: Record) -> Bool {
   opaque
 
@@ -186,9 +186,14 @@ pub spec fn Schema.has_counted(self, before: Schema, source: Str, record: Record
   }
 }
 
-// Noting this overflow only forgot a field if the policy's `memory` of others have been seen since.
+// Noting this overflow only aged a field out if `memory` others have been seen since.
 // proved.stet turns this into a promise about what the source sent.
-pub spec fn Schema.forgot_only_stale(self, before: Schema, source: Str, overflow: Record) -> Bool {
+pub spec fn Schema.aged_out_only_stale(
+  self,
+  before: Schema,
+  source: Str,
+  overflow: Record,
+) -> Bool {
   opaque
 
   (every goal: Goal, name: Text {
@@ -411,7 +416,7 @@ proof fn one_more_keeps_order(before: Record, after: Record, fields: Record, nam
   }
 }
 
-proof fn noting_then_forgetting_ages(
+proof fn noting_then_aging_out(
   before: Schema,
   noted: Schema,
   after: Schema,

@@ -13,7 +13,7 @@ const type_count = ColumnType.all.size
 type Tally = [Size; type_count]
 
 // A field moves to `recent` whenever it's seen, and `older` is dropped when `recent` fills up. So a
-// flood of one-off names is forgotten, and doesn't keep out a field that's still being sent.
+// flood of one-off names ages out, and doesn't keep out a field that's still being sent.
 internal type Sightings { recent: Map<Text, Tally> = Map(), older: Map<Text, Tally> = Map() }
 
 internal fn Sightings.new() -> Sightings { Sightings {} }
@@ -65,7 +65,7 @@ internal fn Sightings.note_for(edit self, name: Str, column_type: ColumnType) {
 
 // Call this only between records. Otherwise a record with more fields than `memory` would push out
 // its own sightings, and none of its fields could ever be admitted.
-internal fn Sightings.forget_stale(edit self, memory: Int) {
+internal fn Sightings.age_out(edit self, memory: Int) {
   claim every name: Text, each: ColumnType {
     @count(name, each) == (old self).count(name, each)
       or (@count(name, each) == 0

@@ -12,7 +12,7 @@ test "a flood of names takes bounded memory, and a steady field keeps its count"
   for round in 0..200 {
     seen.note("steady", :bool(true))
     for i in 0..width { seen.note("junk {round} {i}", :bool(true)) }
-    seen.forget_stale(memory)
+    seen.age_out(memory)
     expect seen.recent.size + seen.older.size < 2 * memory + width + 1
   }
 
@@ -25,7 +25,7 @@ test "a field is remembered until `memory` others have been seen since" {
   var seen = Sightings.new()
   for i in 0..earlier + memory {
     seen.note("field {i}", :bool(true))
-    seen.forget_stale(memory)
+    seen.age_out(memory)
   }
 
   expect seen.count("field {earlier}", :bool) == 1

@@ -85,7 +85,7 @@ test "unfamiliar and too-wide fields don't push each other out of memory" {
   expect send(edit schema, `{"n":0.5}`).changes["n"] == :widen(:float64)
 }
 
-test "a flood of too-wide fields is forgotten, though not within one record" {
+test "a flood of too-wide fields ages out, though not within one record" {
   names = ["a", "b", "c", "d", "e", "f"]
   var schema = Schema.new(Policy { sightings: 2, quota: 0, memory: 2 }, declared(:int32, names))
   for name in names { _ = send(edit schema, "\{\"{name}\":0.5\}") }

@@ -126,7 +126,7 @@ data Sighting {
   name: Text,
   counts_for: List<ColumnType>,
   had_column: Bool,
-  is_forgotten: Bool = false,
+  has_aged_out: Bool = false,
 }
 
 // It keeps no counts, and searches all that it has seen instead.
@@ -219,7 +219,7 @@ fn Model.is_alike(self, sighting: Sighting, source: Source, name: Str) -> Bool {
 
 fn Model.remembered(self, source: Source, name: Str) -> List<Sighting> {
   @seen.filter(
-    each => each.name == name and @is_alike(each, source, name) and not each.is_forgotten
+    each => each.name == name and @is_alike(each, source, name) and not each.has_aged_out
   )
 }
 
@@ -227,15 +227,15 @@ fn Model.sightings(self, source: Source, name: Str, column_type: ColumnType) -> 
   @remembered(source, name).count(each => each.counts_for.has(column_type))
 }
 
-// A policy says when a field may be forgotten, and not when it must be. So the model forgets what
-// the schema has, after checking that it was allowed to.
-fn Model.forget(edit self, source: Source, name: Str) {
+// A policy says when a field may age out, and not when it must. So the model drops what the schema
+// has dropped, after checking that it was allowed to.
+fn Model.age_out(edit self, source: Source, name: Str) {
   latest = @remembered(source, name).last()?.at else return
   since = @seen.filter(each => each.at > latest and @is_alike(each, source, name))
   expect Set.of(since.map(each => each.name)).size >= @limits.policy().memory
 
   for edit each in @seen {
-    if each.source == source and each.name == name { each.is_forgotten = true }
+    if each.source == source and each.name == name { each.has_aged_out = true }
   }
 }
 
@@ -277,8 +277,8 @@ type Event =
   | own_quota_used_up
   | table_full
   | wide_record
-  | forgetting
-  | forgetting_too_wide
+  | aged_out
+  | too_wide_aged_out
   | restart
   | refused_restart
   | member_added
@@ -385,7 +385,7 @@ fn Run.restart(edit self, limits: Limits) {
 // The model keeps its `adders`, since no source may ever add more columns than its quota.
 fn Run.forget_source(edit self, source: Source) {
   for each in @model.seen {
-    if each.source == source and not each.is_forgotten {
+    if each.source == source and not each.has_aged_out {
       @reached.add(if each.had_column { :too_wide_source_forgotten } else { :source_forgotten })
     }
   }
@@ -402,7 +402,7 @@ fn Run.compare(edit self) {
     expect @schema.quota_left(source.name) == @model.quota_left(source)
     for name in full_names {
       counts = ColumnType.all.map(each => @schema.sightings(source.name, name, each))
-      if counts.all(count => count == 0) { @model.forget(source, name) }
+      if counts.all(count => count == 0) { @model.age_out(source, name) }
       remembered = @model.remembered(source, name)
       expect counts
         == ColumnType.all.map(each => remembered.count(seen => seen.counts_for.has(each)))
@@ -410,8 +410,8 @@ fn Run.compare(edit self) {
   }
 
   for each in @model.seen {
-    if each.is_forgotten {
-      @reached.add(if each.had_column { :forgetting_too_wide } else { :forgetting })
+    if each.has_aged_out {
+      @reached.add(if each.had_column { :too_wide_aged_out } else { :aged_out })
     }
   }
 }
