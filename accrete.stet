@@ -41,7 +41,7 @@ pub fn parse_record(text: [u8]) -> Record fails json.Error { records.parse_recor
 pub fn encode_record(record: Record) -> Text { records.encode_record(record) }
 
 // Reads a row's `opened`. Fails on anything but a JSON list of strings of valid Unicode.
-pub fn parse_opened(text: [u8]) -> List<Text> fails json.Error { records.parse_names(text) }
+pub fn parse_opened(text: [u8]) -> List<Text> fails json.Error { records.parse_opened(text) }
 
 // Writes a row's `opened` as a JSON list of strings that `parse_opened` reads back.
-pub fn encode_opened(opened: [Text]) -> Text { records.encode_names(opened) }
+pub fn encode_opened(opened: [Text]) -> Text { records.encode_opened(opened) }

@@ -289,12 +289,12 @@ proof fn sent_field_is_added_or_counted(
   require after.has_counted(before, source, accepted.row.overflow)
 
   spec count = before.count(:column, source, name, column_type) + 1
-  spec is_waiting = sends(fields, name, column_type) and after.could_add(name)
-  claim if is_waiting {
+  spec is_still_new = sends(fields, name, column_type) and after.could_add(name)
+  claim if is_still_new {
     count < after.policy.sightings or not could_grow(after, source)
   }
 
-  claim if is_waiting
+  claim if is_still_new
       and is_early(after.policy, after.columns, source, accepted.row.overflow, name) {
     after.count(:column, source, name, column_type) == count
       and unfamiliar_fields(after, source, accepted).has(name)
@@ -334,7 +334,7 @@ pub fn a_steady_record_gets_in(edit schema: Schema, source: Str, record: Record,
 // Each field has a column that holds its value, or else has been counted every time that it was
 // sent, and there's quota and room left for all of those.
 spec fn is_on_course(schema: Schema, source: Str, record: Record, sent: Int) -> Bool {
-  needed = waiting(schema, record).size()
+  needed = without_columns(schema, record).size()
   needed <= schema.quota_left(source)
     and schema.policy.has_room_for(schema.columns.size + needed)
     and every name, value in record {
@@ -351,7 +351,7 @@ spec fn is_on_course(schema: Schema, source: Str, record: Record, sent: Int) -> 
     }
 }
 
-spec fn waiting(schema: Schema, record: Record) -> SpecSet<Text> {
+spec fn without_columns(schema: Schema, record: Record) -> SpecSet<Text> {
   opaque
 
   claim every name: Text {
@@ -370,7 +370,8 @@ proof fn no_field_on_course_counts(schema: Schema, source: Str, record: Record, 
 
   claim if schema.examine(source, record) returns accepted {
     schema.excess(source, accepted) == 0
-      and additions(accepted.changes) + accepted.reasons.size <= waiting(schema, fields).size()
+      and additions(accepted.changes) + accepted.reasons.size
+        <= without_columns(schema, fields).size()
       and every _, reason in accepted.reasons { reason == :unfamiliar }
   }
 
@@ -385,7 +386,7 @@ proof fn no_field_on_course_counts(schema: Schema, source: Str, record: Record, 
     prove changed.size() == accepted.changes.size and diverted.size() == accepted.reasons.size
     prove not changed.has_any(diverted)
     prove changed.union(diverted).size() == changed.size() + diverted.size()
-    subset_is_no_larger(changed.union(diverted), waiting(schema, fields))
+    subset_is_no_larger(changed.union(diverted), without_columns(schema, fields))
     prove additions(accepted.changes) + accepted.reasons.size <= schema.quota_left(source)
     prove every _, reason in accepted.reasons { reason == :unfamiliar }
   }
@@ -403,7 +404,8 @@ proof fn accepting_keeps_the_course(
   require after.follows(before, source, record, accepted)
     and after.has_counted(before, source, accepted.row.overflow)
   require accepted.suits(before.columns)
-  require additions(accepted.changes) + accepted.reasons.size <= waiting(before, record).size()
+  require additions(accepted.changes) + accepted.reasons.size
+    <= without_columns(before, record).size()
   require every _, reason in accepted.reasons { reason == :unfamiliar }
 
   claim is_on_course(after, source, record, sent + 1)
@@ -423,13 +425,13 @@ proof fn accepting_keeps_the_course(
     is_early(after.policy, after.columns, source, accepted.row.overflow, name)
   }
 
-  prove diverted.has_all(waiting(after, record))
-  subset_is_no_larger(waiting(after, record), diverted)
+  prove diverted.has_all(without_columns(after, record))
+  subset_is_no_larger(without_columns(after, record), diverted)
   prove every name, value in record {
     if after.columns.get(name) is some(column) { column.column_type.holds(value) }
   }
 
-  prove after.policy.has_room_for(after.columns.size + waiting(after, record).size())
+  prove after.policy.has_room_for(after.columns.size + without_columns(after, record).size())
   prove every name, value in record {
     every each: ColumnType {
       if not after.columns.has(name) and each.holds(value) {

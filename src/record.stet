@@ -48,7 +48,8 @@ internal fn Value.members(self) -> Record? {
   parse_record(nested.text) catch _ { return none }
 }
 
-// Whether this is an object that isn't empty, even if its members can't be read.
+// Whether this is an object that isn't empty, even if its members can't be read. An empty one is
+// always just `{}`, however it was sent, since `value_of` writes what it parsed with no spaces.
 internal fn Value.has_members(self) -> Bool {
   self is :nested(nested) and nested.text.starts_with("\{") and nested.text != `{}`
 }
@@ -57,12 +58,14 @@ internal fn Value.object(members: Record) -> Value {
   :nested(Nested { text: encode_record(members) })
 }
 
-// Reads a JSON list of strings.
-pub fn parse_names(text: [u8]) -> List<Text> fails json.Error {
+// Reads a row's `opened`, which is a JSON list of strings.
+pub fn parse_opened(text: [u8]) -> List<Text> fails json.Error {
   parse_exactly(text, 1).root().items().map(item => item.text())
 }
 
-pub fn encode_names(names: [Text]) -> Text { "[{names.map(name => json.quote(name)).join(",")}]" }
+pub fn encode_opened(opened: [Text]) -> Text {
+  "[{opened.map(name => json.quote(name)).join(",")}]"
+}
 
 pub fn Value.json(self) -> Text {
   match self {

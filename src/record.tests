@@ -89,23 +89,23 @@ test "a repeated name is refused in a value's first 99 levels, and kept below th
 }
 
 test "a list of names is written as JSON" {
-  expect encode_names([]) == "[]"
-  expect encode_names(["a", "", "é\"\n"]) == `["a","","é\"\n"]`
-  expect parse_names(` [ "\u0061", "a" ] `) == ["a", "a"]
+  expect encode_opened([]) == "[]"
+  expect encode_opened(["a", "", "é\"\n"]) == `["a","","é\"\n"]`
+  expect parse_opened(` [ "\u0061", "a" ] `) == ["a", "a"]
 }
 
 test "any list of names is read back" (names: List<Text>) {
-  expect parse_names(encode_names(names)) == names
+  expect parse_opened(encode_opened(names)) == names
 }
 
 test "what isn't a list of strings is refused" {
   for text in ["", "null", "\{\}", `"a"`, `["a"`, `["a",]`, `["a"] []`] {
-    expect parse_names(text) fails json.Error { .. }
+    expect parse_opened(text) fails json.Error { .. }
   }
 
   for item in ["1", "null", "true", `["a"]`, `{"a":"b"}`, `"\ud83d"`] {
-    expect parse_names("[\"a\",{item}]") fails json.Error { .. }
+    expect parse_opened("[\"a\",{item}]") fails json.Error { .. }
   }
 
-  expect parse_names(concat([`["`, [0xff], `"]`])) fails json.Error { .. }
+  expect parse_opened(concat([`["`, [0xff], `"]`])) fails json.Error { .. }
 }

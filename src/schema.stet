@@ -200,6 +200,9 @@ pub fn Schema.accept_with<E>(
   claim if succeeds { @stays_bounded(old self, source, result.row.overflow) }
 
   accepted = @examine(source, record)
+
+  // No more fields can count than have overflowed. Testing that first spares an ordinary record the
+  // count, which looks up a column for each null.
   if @policy.max_overflow is some(max_overflow) and accepted.reasons.size > max_overflow {
     overflow = @counted_overflow(source, accepted)
     if overflow > max_overflow { fail Rejected { overflow, max_overflow } }
@@ -228,8 +231,8 @@ pub fn Schema.forget_source(edit self, source: Str) {
   @seen_too_wide.swap_remove(source)
 }
 
-// How many of a record's fields count toward `max_overflow`. Those that are waiting for a column,
-// or a wider one, don't. Otherwise a record with enough of them would be rejected forever. An
+// How many of a record's fields count toward `max_overflow`. Those that may yet earn a column, or a
+// wider one, don't. Otherwise a record with enough of them would be rejected forever. An
 // untyped one is spared too, if it has a column or could be given one, since nulls are ordinary.
 fn Schema.counted_overflow(self, source: Str, accepted: Accepted) -> Size {
   proved require additions(accepted.changes) <= @quota_left(source)
@@ -237,18 +240,18 @@ fn Schema.counted_overflow(self, source: Str, accepted: Accepted) -> Size {
   claim result == @excess(source, accepted)
 
   spare_quota = @quota_left(source) - accepted.changes.count((_, change) => change is :add(_))
-  var counted = 0, waiting = 0
+  var counted = 0, sharing_allowance = 0
   for name, reason in accepted.reasons {
     match reason {
       :too_wide => {}
       :untyped if @columns.has(name) => {}
-      :untyped if name.size <= @policy.max_name => waiting += 1
-      :unfamiliar | :table_full => waiting += 1
+      :untyped if name.size <= @policy.max_name => sharing_allowance += 1
+      :unfamiliar | :table_full => sharing_allowance += 1
       :untyped | :conflict | :over_quota | :long_name => counted += 1
     }
   }
 
-  counted + max(waiting - spare_quota, 0)
+  counted + max(sharing_allowance - spare_quota, 0)
 }
 
 // Says where each field would go, without changing anything. It ignores `max_overflow`, so it can
@@ -443,7 +446,7 @@ fn Schema.note_sightings(edit self, source: Str, overflow: Record) {
       <= (old self).recent_size(:column, source) + most_sightings(@policy, source)
     invariant places == max(
       most_sightings(@policy, source)
-        - waiting_among(@policy, @columns, overflow, overflow.size - _rest.size()),
+        - candidates_among(@policy, @columns, overflow, overflow.size - _rest.size()),
       0,
     )
 
@@ -473,7 +476,7 @@ fn Schema.note_field(edit self, source: Str, name: Str, value: Value, edit place
   spec has_place = old places > 0
 
   claim places
-    == old places - if has_place and is_waiting(@policy, @columns, name, value) { 1 } else { 0 }
+    == old places - if has_place and is_candidate(@policy, @columns, name, value) { 1 } else { 0 }
   claim @recent_size(:column, source) + places
     <= (old self).recent_size(:column, source) + old places
   claim every goal: Goal, other: Text, field: Text, each: ColumnType {

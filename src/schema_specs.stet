@@ -111,19 +111,19 @@ pub spec fn most_sightings(policy: Policy, source: Str) -> Int {
 }
 
 // The field would be a sighting toward a new column, if it came early enough in its record.
-pub spec fn is_waiting(policy: Policy, columns: Columns, name: Str, value: Value) -> Bool {
+pub spec fn is_candidate(policy: Policy, columns: Columns, name: Str, value: Value) -> Bool {
   not columns.has(name)
     and name.size <= policy.max_name
     and any each: ColumnType { each.holds(value) }
 }
 
-// How many of a record's first fields are waiting.
-pub spec fn waiting_among(policy: Policy, columns: Columns, record: Record, first: Int) -> Int {
+// How many of a record's first fields are candidates.
+pub spec fn candidates_among(policy: Policy, columns: Columns, record: Record, first: Int) -> Int {
   record.entry_list()[..first.clamp(0, record.size)]
-    .count(each => is_waiting(policy, columns, each.key, each.value))
+    .count(each => is_candidate(policy, columns, each.key, each.value))
 }
 
-// The waiting fields ahead of this one haven't used up the record's sightings.
+// The candidates ahead of this one haven't used up the record's sightings.
 pub spec fn is_early(
   policy: Policy,
   columns: Columns,
@@ -134,7 +134,7 @@ pub spec fn is_early(
   opaque
 
   record.keys().find(name) is some(at)
-    and waiting_among(policy, columns, record, at) < most_sightings(policy, source)
+    and candidates_among(policy, columns, record, at) < most_sightings(policy, source)
 }
 
 // Whether a record's field is a sighting for this type.

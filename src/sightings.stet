@@ -8,8 +8,9 @@ must only panic explicitly
 
 const type_count = ColumnType.all.size
 
-// For each column type, how many of a field's values have counted for it. Counting by type keeps
-// one stray value from deciding what a column will be.
+// For each column type, how many of a field's values have counted for it. Toward a new column, a
+// value counts for every type that holds it. So a stray "n/a" is no help to a column of numbers,
+// but a stray fraction can decide its type: 0.5, 1 and 2 are three for float64, and two for int32.
 type Tally = [Size; type_count]
 
 // A field moves to `recent` whenever it's seen, and `older` is dropped when `recent` fills up. So a

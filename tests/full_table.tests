@@ -27,7 +27,7 @@ test "a full table loses no events, and its columns still widen" {
   expect send(edit schema, `{"x":0.5}`).changes["x"] == :widen(:float64)
 }
 
-test "the earliest fields get the last places, and a used-up quota is named first" {
+test "the earliest fields get the last of a table's room, and a used-up quota is named first" {
   var schema = Schema.new(Policy { sightings: 1, quota: 2, max_columns: 3 })
   first = send(edit schema, `{"p":1,"q":1,"r":1}`, "a")
   expect first.changes.keys() == ["p", "q"] and first.reasons == Map.of_pairs([("r", :over_quota)])

@@ -29,7 +29,7 @@ type Name = a | b | c | d | e | f | gg | hhh | a_dot_x
 type Few = Int where 0 <= it <= 3
 type Levels = Int where 0 <= it <= 1  // src/opening.tests has deeper objects.
 type Several = Int where 1 <= it <= 4
-type Places = Int where 0 <= it <= 7
+type TableSize = Int where 0 <= it <= 7
 data Arrival { source: Source, fields: Map<Name, Sample>, save_fails: Bool }
 data Outcome { changes: Map<Text, Change> = Map(), reasons: Map<Text, Reason> = Map() }
 
@@ -39,7 +39,7 @@ data Limits {
   sightings: Several,
   quota: Few,
   quotas: Map<Source, Few>,
-  max_columns: Places?,
+  max_columns: TableSize?,
   max_overflow: Few?,
   memory: Several?,
   max_name: Several?,
@@ -140,7 +140,7 @@ type Model {
 
 fn Model.accept(edit self, arrival: Arrival) -> Outcome {
   @history.push(arrival)
-  var outcome = Outcome {}, waiting = List<(Text, List<ColumnType>)>()
+  var outcome = Outcome {}, new_fields = List<(Text, List<ColumnType>)>()
   for name, sample in arrival.fields_under(@limits) {
     types = sample.types()
     if types.is_empty() {
@@ -173,11 +173,11 @@ fn Model.accept(edit self, arrival: Arrival) -> Outcome {
         outcome.changes[name] = :add(due[0])
       }
 
-      if not @columns.has(name) { waiting.push((name, types)) }
+      if not @columns.has(name) { new_fields.push((name, types)) }
     }
   }
 
-  for (name, types) in waiting.first_items(@limits.most_sightings(arrival.source)) {
+  for (name, types) in new_fields.first_items(@limits.most_sightings(arrival.source)) {
     @note(arrival.source, name, types)
   }
 
