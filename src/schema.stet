@@ -6,11 +6,11 @@ import ./cell { Cell, ColumnType, has_type }
 import ./column {
   Change, Column, Columns, additions, apply, can_apply, change_to, count_added_by, is_changed_by,
 }
+import ./memory { Memory, types_where }
 import ./opening { Flat, Object, depth_zero_opens_nothing, fields_of, open_objects }
 import ./policy { Policy }
 import ./record { Record, Value }
 import ./row { Row }
-import ./sightings { Sightings }
 
 must only panic explicitly
 
@@ -20,8 +20,8 @@ pub type Schema {
 
   // By source, the sightings toward new columns and toward wider ones. They're kept apart so that
   // neither kind counts as the other, or pushes it out of memory.
-  seen: Map<Text, Sightings> = Map(),
-  seen_too_wide: Map<Text, Sightings> = Map(),
+  seen: Map<Text, Memory> = Map(),
+  seen_too_wide: Map<Text, Memory> = Map(),
 
   added: Map<Text, Size>,  // By source. This saves counting the columns for each record.
 }
@@ -502,12 +502,13 @@ fn Schema.note_field(edit self, source: Str, name: Str, value: Value, edit place
   }
 
   if @wider_type(name, value) is some(wider) {
-    @seen_too_wide.get_or_insert(source, Sightings.new()).note_for(name, wider)
+    @seen_too_wide.get_or_insert(source, Memory.new())
+      .note(name, types_where(each => each == wider))
   } else if places > 0
       and has_type(value)
       and not @columns.has(name)
       and name.size <= @policy.max_name {
-    @seen.get_or_insert(source, Sightings.new()).note(name, value)
+    @seen.get_or_insert(source, Memory.new()).note(name, types_where(each => each.holds(value)))
     places -= 1
   }
 }

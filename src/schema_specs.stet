@@ -82,7 +82,7 @@ pub spec fn Schema.could_add(self, name: Str) -> Bool {
 // What a sighting counts toward. A source has a memory for each, and both follow the same rules.
 pub spec type Goal = column | widening
 
-spec fn Schema.memory_of(self, goal: Goal, source: Str) -> Sightings? {
+spec fn Schema.memory_of(self, goal: Goal, source: Str) -> Memory? {
   match goal {
     :column => @seen.get(source)
     :widening => @seen_too_wide.get(source)

@@ -1,12 +1,19 @@
 // Counts how often one source has sent each field that needs a column, or a wider one, in bounded
 // memory.
 
+import arrays
 import ./cell { ColumnType }
-import ./record { Value }
 
 must only panic explicitly
 
 const type_count = ColumnType.all.size
+
+// For each column type, whether a sighting counts for it.
+internal type TypeSet = [Bool; type_count]
+
+internal fn types_where(is_counted: fn(ColumnType) -> Bool) -> TypeSet {
+  arrays.map(ColumnType.all, is_counted)
+}
 
 // For each column type, how many of a field's values have counted for it. Toward a new column, a
 // value counts for every type that holds it. So a stray "n/a" is no help to a column of numbers,
@@ -15,19 +22,19 @@ type Tally = [Size; type_count]
 
 // A field moves to `recent` whenever it's seen, and `older` is dropped when `recent` fills up. So a
 // flood of one-off names ages out, and doesn't keep out a field that's still being sent.
-internal type Sightings { recent: Map<Text, Tally> = Map(), older: Map<Text, Tally> = Map() }
+internal type Memory { recent: Map<Text, Tally> = Map(), older: Map<Text, Tally> = Map() }
 
-internal fn Sightings.new() -> Sightings { Sightings {} }
+internal fn Memory.new() -> Memory { Memory {} }
 
-internal fn Sightings.count(self, name: Str, column_type: ColumnType) -> Size {
+internal fn Memory.count(self, name: Str, column_type: ColumnType) -> Size {
   @tally(name)[Int(column_type)]
 }
 
-// Counts a value for each type that holds it.
-internal fn Sightings.note(edit self, name: Str, value: Value) {
+// Counts one sighting for each of these types.
+internal fn Memory.note(edit self, name: Str, types: TypeSet) {
   claim every other: Text, each: ColumnType {
     @count(other, each)
-      == (old self).count(other, each) + if other == name and each.holds(value) { 1 } else { 0 }
+      == (old self).count(other, each) + if other == name and types[Int(each)] { 1 } else { 0 }
   }
 
   claim every other: Text {
@@ -39,34 +46,15 @@ internal fn Sightings.note(edit self, name: Str, value: Value) {
 
   var tally = @tally(name)
   for column_type in ColumnType.all {
-    if column_type.holds(value) { tally[Int(column_type)] += 1 }
+    if types[Int(column_type)] { tally[Int(column_type)] += 1 }
   }
 
-  @recent[name] = tally
-}
-
-// Counts a value for this type alone.
-internal fn Sightings.note_for(edit self, name: Str, column_type: ColumnType) {
-  claim every other: Text, each: ColumnType {
-    @count(other, each)
-      == (old self).count(other, each) + if other == name and each == column_type { 1 } else { 0 }
-  }
-
-  claim every other: Text {
-    @is_recent(other) == (other == name or (old self).is_recent(other))
-  }
-
-  claim every other: Text { @has(other) == (other == name or (old self).has(other)) }
-  claim @recent_size() <= (old self).recent_size() + 1 and @older_size() == (old self).older_size()
-
-  var tally = @tally(name)
-  tally[Int(column_type)] += 1
   @recent[name] = tally
 }
 
 // Call this only between records. Otherwise a record with more fields than `memory` would push out
 // its own sightings, and none of its fields could ever be admitted.
-internal fn Sightings.age_out(edit self, memory: Int) {
+internal fn Memory.age_out(edit self, memory: Int) {
   claim every name: Text, each: ColumnType {
     @count(name, each) == (old self).count(name, each)
       or (@count(name, each) == 0
@@ -84,20 +72,20 @@ internal fn Sightings.age_out(edit self, memory: Int) {
   if @recent.size >= memory { @older = replace(edit @recent, Map()) }
 }
 
-fn Sightings.tally(self, name: Str) -> Tally {
+fn Memory.tally(self, name: Str) -> Tally {
   @recent.get(name) else @older.get(name) else [0; type_count]
 }
 
 // Whether the name is in memory at all.
-internal spec fn Sightings.has(self, name: Str) -> Bool { @recent.has(name) or @older.has(name) }
+internal spec fn Memory.has(self, name: Str) -> Bool { @recent.has(name) or @older.has(name) }
 
-internal spec fn Sightings.recent_size(self) -> Int { @recent.size }
+internal spec fn Memory.recent_size(self) -> Int { @recent.size }
 
-internal spec fn Sightings.older_size(self) -> Int { @older.size }
+internal spec fn Memory.older_size(self) -> Int { @older.size }
 
-internal spec fn Sightings.is_recent(self, name: Str) -> Bool { @recent.has(name) }
+internal spec fn Memory.is_recent(self, name: Str) -> Bool { @recent.has(name) }
 
-internal spec fn Sightings.recent_names(self) -> SpecSet<Text> {
+internal spec fn Memory.recent_names(self) -> SpecSet<Text> {
   claim result.size() == @recent.size
 
   SpecSet.of(@recent.keys())
