@@ -6,11 +6,13 @@ pub module
 import json
 import ./src/cell
 import ./src/column
+import ./src/memory
 import ./src/number
 import ./src/policy
 import ./src/record as records
 import ./src/row
 import ./src/schema
+import ./src/sightings
 
 pub type Record = records.Record
 pub type Value = records.Value
@@ -31,7 +33,10 @@ pub type Accepted = schema.Accepted
 pub type Reason = schema.Reason
 pub type Rejected = schema.Rejected
 pub type QuotaTooLow = schema.QuotaTooLow
-pub type Goal = schema.Goal  // Only claims use this.
+
+// Only claims use these.
+pub type Goal = sightings.Goal
+pub type Memory = memory.Memory
 
 // Reads a JSON object as a record. No number is rounded. Fails on half a surrogate pair, or on a
 // name that's repeated in the record or in a value's first 99 levels.

@@ -3,14 +3,13 @@
 
 import ./src/cell { ColumnType }
 import ./src/closing { is_rebuilt }
-import ./src/column { Columns, additions, count_added_by }
+import ./src/column { Columns, additions, count_added_by, would_widen }
 import ./src/opening { Object, fields_of, open_objects }
 import ./src/policy { Policy }
 import ./src/record { Record }
 import ./src/row { Row }
-import ./src/schema {
-  Accepted, Goal, Rejected, Schema, is_early, needs, sends, subset_is_no_larger,
-}
+import ./src/schema { Accepted, Rejected, Schema }
+import ./src/sightings { Goal, Overflow }
 
 pub data Arrival { source: Text, record: Record, save_fails: Bool }
 
@@ -175,7 +174,7 @@ pub fn no_column_is_added_early(
   spec var was_early = false
   for step in stream {
     invariant identical(schema.policy, policy)
-    invariant schema.count(:column, source, name, column_type) <= sent
+    invariant schema.memory_of(:column, source).count(name, column_type) <= sent
     invariant not was_early
 
     arrival = match step {
@@ -192,9 +191,7 @@ pub fn no_column_is_added_early(
       fields = arrival.fields(schema.policy)
 
       // The count only rose if this record has the field.
-      proof only_a_sighting_is_counted(
-        before, schema, :column, source, accepted.row.overflow, name, column_type,
-      )
+      proof only_a_sighting_is_counted(before, schema, :column, source, accepted, name, column_type)
       spec sent += if sends(fields, name, column_type) { 1 } else { 0 }
       spec was_early =
         was_early or (accepted.changes.get(name) == :add(column_type) and sent < policy.sightings)
@@ -223,10 +220,11 @@ pub fn no_column_is_added_late(
   spec var was_late = false
   for step in stream {
     invariant identical(schema.policy, policy)
-    invariant schema.columns.has(name) or schema.count(:column, source, name, column_type) >= sent
+    invariant schema.columns.has(name)
+      or schema.memory_of(:column, source).count(name, column_type) >= sent
     invariant sent == 0
       or schema.columns.has(name)
-      or since.has_all(schema.seen_since(:column, source, name))
+      or since.has_all(schema.memory_of(:column, source).seen_since(name))
     invariant not was_late
 
     arrival = match step {
@@ -244,19 +242,18 @@ pub fn no_column_is_added_late(
       spec unfamiliar = unfamiliar_fields(schema, source, accepted)
 
       // The schema noted just those fields, so any that pushed this one out were really sent.
-      spec sighted = schema.sighted_in(:column, source, accepted.row.overflow)
+      spec sighted = overflow_of(schema, source, accepted).sighted(:column)
       proof sightings_match_reasons(before, schema, source, fields, accepted)
-      proof accepting_ages(before, schema, :column, source, name, accepted.row.overflow)
+      proof accepting_ages(before, schema, :column, source, name, accepted)
       proof subset_is_no_larger(
-        before.seen_since(:column, source, name).union(sighted),
+        before.memory_of(:column, source).seen_since(name).union(sighted),
         since.union(unfamiliar),
       )
 
       spec since = if unfamiliar.has(name) { SpecSet<Text>() } else { since.union(unfamiliar) }
       spec is_sent = sends(fields, name, column_type) and name.size <= policy.max_name
       spec is_due = is_sent and sent + 1 >= policy.sightings and could_grow(schema, source)
-      spec is_counted =
-        is_sent and is_early(policy, schema.columns, source, accepted.row.overflow, name)
+      spec is_counted = is_sent and overflow_of(schema, source, accepted).is_early(name)
       spec sent = if is_counted {
         sent + 1
       } else if since.size() < policy.memory {
@@ -286,17 +283,16 @@ proof fn sent_field_is_added_or_counted(
   column_type: ColumnType,
 ) {
   require after.follows(before, source, fields, accepted) and accepted.suits(before.columns)
-  require after.has_counted(before, source, accepted.row.overflow)
+  require after.has_noted(before, source, accepted.row.overflow)
 
-  spec count = before.count(:column, source, name, column_type) + 1
+  spec count = before.memory_of(:column, source).count(name, column_type) + 1
   spec is_still_new = sends(fields, name, column_type) and after.could_add(name)
   claim if is_still_new {
     count < after.policy.sightings or not could_grow(after, source)
   }
 
-  claim if is_still_new
-      and is_early(after.policy, after.columns, source, accepted.row.overflow, name) {
-    after.count(:column, source, name, column_type) == count
+  claim if is_still_new and overflow_of(after, source, accepted).is_early(name) {
+    after.memory_of(:column, source).count(name, column_type) == count
       and unfamiliar_fields(after, source, accepted).has(name)
   }
 }
@@ -345,7 +341,7 @@ spec fn is_on_course(schema: Schema, source: Str, record: Record, sent: Int) -> 
           and sent < schema.policy.sightings
           and (any each: ColumnType { each.holds(value) })
           and every each: ColumnType {
-            if each.holds(value) { schema.count(:column, source, name, each) >= sent }
+            if each.holds(value) { schema.memory_of(:column, source).count(name, each) >= sent }
           }
       }
     }
@@ -402,7 +398,7 @@ proof fn accepting_keeps_the_course(
 ) {
   require is_on_course(before, source, record, sent)
   require after.follows(before, source, record, accepted)
-    and after.has_counted(before, source, accepted.row.overflow)
+    and after.has_noted(before, source, accepted.row.overflow)
   require accepted.suits(before.columns)
   require additions(accepted.changes) + accepted.reasons.size
     <= without_columns(before, record).size()
@@ -422,7 +418,7 @@ proof fn accepting_keeps_the_course(
   subset_is_no_larger(SpecSet.of(accepted.row.overflow.keys()), diverted)
   prove accepted.row.overflow.size <= after.policy.quota_of(source)
   prove every name, _ in accepted.row.overflow {
-    is_early(after.policy, after.columns, source, accepted.row.overflow, name)
+    overflow_of(after, source, accepted).is_early(name)
   }
 
   prove diverted.has_all(without_columns(after, record))
@@ -435,8 +431,8 @@ proof fn accepting_keeps_the_course(
   prove every name, value in record {
     every each: ColumnType {
       if not after.columns.has(name) and each.holds(value) {
-        after.is_sighting(:column, source, accepted.row.overflow, name, each)
-          and after.count(:column, source, name, each) >= sent + 1
+        overflow_of(after, source, accepted).is_sighting(:column, name, each)
+          and after.memory_of(:column, source).count(name, each) >= sent + 1
       }
     }
   }
@@ -460,7 +456,7 @@ pub fn no_column_widens_early(
   spec var was_early = false
   for step in stream {
     // The schema never counts more than was sent, so it can't think that a widening is due early.
-    invariant schema.count(:widening, source, name, wider) <= sent
+    invariant schema.memory_of(:widening, source).count(name, wider) <= sent
     invariant not was_early
 
     arrival = match step {
@@ -479,9 +475,7 @@ pub fn no_column_widens_early(
       prove if needs(fields, schema.columns, name, wider) { is_sent }
 
       // The count only rose if this record needs the wider type.
-      proof only_a_sighting_is_counted(
-        before, schema, :widening, source, accepted.row.overflow, name, wider,
-      )
+      proof only_a_sighting_is_counted(before, schema, :widening, source, accepted, name, wider)
       proof only_a_needed_widening_is_made(before, source, arrival.record, name, wider)
 
       spec sent += if is_sent { 1 } else { 0 }
@@ -523,8 +517,8 @@ pub fn no_column_widens_late(
   spec var since = SpecSet<Text>()  // The too-wide fields that were sent since this one last was.
   spec var was_late = false
   for step in stream {
-    invariant schema.count(:widening, source, name, wider) >= sent
-    invariant sent == 0 or since.has_all(schema.seen_since(:widening, source, name))
+    invariant schema.memory_of(:widening, source).count(name, wider) >= sent
+    invariant sent == 0 or since.has_all(schema.memory_of(:widening, source).seen_since(name))
 
     // The schema never counts less than was sent, so it can't miss a widening that's due.
     invariant not was_late
@@ -544,11 +538,11 @@ pub fn no_column_widens_late(
       spec too_wide = too_wide_fields(accepted)
 
       // The schema noted just those fields, so any that pushed this one out were really sent.
-      spec sighted = schema.sighted_in(:widening, source, accepted.row.overflow)
+      spec sighted = overflow_of(schema, source, accepted).sighted(:widening)
       proof sightings_match_reasons(before, schema, source, fields, accepted)
-      proof accepting_ages(before, schema, :widening, source, name, accepted.row.overflow)
+      proof accepting_ages(before, schema, :widening, source, name, accepted)
       proof subset_is_no_larger(
-        before.seen_since(:widening, source, name).union(sighted),
+        before.memory_of(:widening, source).seen_since(name).union(sighted),
         since.union(too_wide),
       )
 
@@ -556,7 +550,7 @@ pub fn no_column_widens_late(
       spec has_widened = accepted.changes.get(name) == :widen(wider)
       proof needed_widening_is_made_or_awaited(before, source, arrival.record, name, wider)
       prove if is_sent and not has_widened {
-        schema.is_sighting(:widening, source, accepted.row.overflow, name, wider)
+        overflow_of(schema, source, accepted).is_sighting(:widening, name, wider)
       }
 
       spec was_late = was_late or (is_sent and sent + 1 >= policy.sightings and not has_widened)
@@ -583,13 +577,23 @@ proof fn needed_widening_is_made_or_awaited(
 ) {
   claim if needs(fields_of(schema.policy, record), schema.columns, name, wider)
       and schema.examine(source, record) returns accepted {
-    if schema.count(:widening, source, name, wider) + 1 >= schema.policy.sightings {
+    if schema.memory_of(:widening, source).count(name, wider) + 1 >= schema.policy.sightings {
       accepted.changes.get(name) == :widen(wider)
     } else {
       not accepted.changes.has(name)
         and accepted.row.overflow.has(name)
         and accepted.reasons.get(name) == :too_wide
     }
+  }
+
+  fields = fields_of(schema.policy, record)
+  if needs(fields, schema.columns, name, wider)
+      and schema.examine(source, record) returns accepted {
+    prove identical(accepted.row.get(name), fields.get(name))
+    prove schema.sightings(source, name, wider)
+      == schema.memory_of(:widening, source).count(name, wider)
+    prove if accepted.row.cells.get(name) is some(cell) { cell.column_type() == wider }
+    prove accepted.row.cells.has(name) or accepted.reasons.get(name) == :too_wide
   }
 }
 
@@ -608,8 +612,11 @@ pub fn a_flood_takes_bounded_memory(
   spec var widest = 0
   spec var is_gone = true  // It has had no record accepted since it was last forgotten, or at all.
   for step in stream {
-    invariant every goal: Goal { schema.recent_size(goal, source) < policy.memory }
-    invariant every goal: Goal { schema.older_size(goal, source) < policy.memory + widest }
+    invariant every goal: Goal { schema.memory_of(goal, source).recent_size() < policy.memory }
+    invariant every goal: Goal {
+      schema.memory_of(goal, source).older_size() < policy.memory + widest
+    }
+
     invariant not is_gone or schema.is_stranger(source)
 
     arrival = match step {
@@ -630,7 +637,7 @@ pub fn a_flood_takes_bounded_memory(
 
   proof_only(
     every goal: Goal {
-      held = schema.names_held(goal, source)
+      held = schema.memory_of(goal, source).names_held()
       if is_gone { held == 0 } else { held < 2 * policy.memory + widest }
     }
   )
@@ -650,8 +657,8 @@ pub fn the_policy_bounds_unfamiliar_names(
   spec quota = policy.quotas.get(source) else policy.quota
   for step in stream {
     invariant identical(schema.policy, policy)
-    invariant schema.recent_size(:column, source) < policy.memory
-    invariant schema.older_size(:column, source) < 2 * policy.memory + quota
+    invariant schema.memory_of(:column, source).recent_size() < policy.memory
+    invariant schema.memory_of(:column, source).older_size() < 2 * policy.memory + quota
 
     match step {
       :arrive(arrival) => _ = receive(edit schema, arrival)
@@ -659,14 +666,14 @@ pub fn the_policy_bounds_unfamiliar_names(
     }
   }
 
-  proof_only(schema.names_held(:column, source) < 3 * policy.memory + quota)
+  proof_only(schema.memory_of(:column, source).names_held() < 3 * policy.memory + quota)
 }
 
 // The fields that were diverted for want of a column, and came early enough to be sightings.
 spec fn unfamiliar_fields(after: Schema, source: Str, accepted: Accepted) -> SpecSet<Text> {
   SpecSet.of(accepted.row.overflow.keys()).filter(name => {
     accepted.reasons.get(name) is some(:unfamiliar | :over_quota | :table_full)
-      and is_early(after.policy, after.columns, source, accepted.row.overflow, name)
+      and overflow_of(after, source, accepted).is_early(name)
   })
 }
 
@@ -679,15 +686,19 @@ proof fn only_a_sighting_is_counted(
   after: Schema,
   goal: Goal,
   source: Str,
-  overflow: Record,
+  accepted: Accepted,
   name: Str,
   column_type: ColumnType,
 ) {
-  require after.has_counted(before, source, overflow)
+  require after.has_noted(before, source, accepted.row.overflow)
 
-  claim after.count(goal, source, name, column_type)
-    <= before.count(goal, source, name, column_type)
-      + if after.is_sighting(goal, source, overflow, name, column_type) { 1 } else { 0 }
+  claim after.memory_of(goal, source).count(name, column_type)
+    <= before.memory_of(goal, source).count(name, column_type)
+      + if overflow_of(after, source, accepted).is_sighting(goal, name, column_type) {
+        1
+      } else {
+        0
+      }
 }
 
 proof fn accepting_ages(
@@ -696,11 +707,13 @@ proof fn accepting_ages(
   goal: Goal,
   source: Str,
   name: Str,
-  overflow: Record,
+  accepted: Accepted,
 ) {
-  require after.aged_out_only_stale(before, source, overflow)
+  require after.has_noted(before, source, accepted.row.overflow)
 
-  claim after.ages(before, goal, source, name, after.sighted_in(goal, source, overflow))
+  spec sighted = overflow_of(after, source, accepted).sighted(goal)
+  claim after.memory_of(goal, source)
+    .ages(before.memory_of(goal, source), name, sighted, after.policy.memory)
 }
 
 proof fn sightings_match_reasons(
@@ -713,12 +726,12 @@ proof fn sightings_match_reasons(
   require after.follows(before, source, fields, accepted) and accepted.suits(before.columns)
 
   claim every name: Text {
-    after.sighted_in(:column, source, accepted.row.overflow).has(name)
+    overflow_of(after, source, accepted).sighted(:column).has(name)
       == unfamiliar_fields(after, source, accepted).has(name)
   }
 
   claim every name: Text {
-    after.sighted_in(:widening, source, accepted.row.overflow).has(name)
+    overflow_of(after, source, accepted).sighted(:widening).has(name)
       == too_wide_fields(accepted).has(name)
   }
 
@@ -739,7 +752,10 @@ fn receive(edit schema: Schema, arrival: Arrival) -> Accepted? {
   claim schema.remembers_others_as(old schema, arrival.source)
   claim every goal: Goal, other: Text, name: Text {
     other == arrival.source
-      or identical(schema.seen_since(goal, other, name), (old schema).seen_since(goal, other, name))
+      or identical(
+        schema.memory_of(goal, other).seen_since(name),
+        (old schema).memory_of(goal, other).seen_since(name),
+      )
   }
 
   schema.accept_with(arrival.source, arrival.record, _ => {
@@ -747,4 +763,24 @@ fn receive(edit schema: Schema, arrival: Arrival) -> Accepted? {
   }) catch _ {
     return none
   }
+}
+
+// Whether a record has this field, with a value that the type holds.
+spec fn sends(fields: Record, name: Str, column_type: ColumnType) -> Bool {
+  fields.get(name) is some(value) and column_type.holds(value)
+}
+
+// Whether a record has this field, with a value that would widen its column to this type.
+spec fn needs(fields: Record, columns: Columns, name: Str, wider: ColumnType) -> Bool {
+  fields.get(name) is some(value)
+    and columns.get(name) is some(column)
+    and would_widen(value, column, wider)
+}
+
+proof fn subset_is_no_larger(few: SpecSet<Text>, many: SpecSet<Text>) {
+  claim if many.has_all(few) { few.size() <= many.size() }
+}
+
+spec fn overflow_of(after: Schema, source: Str, accepted: Accepted) -> Overflow {
+  Overflow { policy: after.policy, columns: after.columns, source, fields: accepted.row.overflow }
 }

@@ -1,6 +1,7 @@
 // A table's columns, and the changes that are made to them.
 
 import ./cell { ColumnType }
+import ./record { Value }
 
 must only panic explicitly
 
@@ -18,6 +19,14 @@ pub type Change = add(ColumnType) | widen(ColumnType)
 internal fn change_to(columns: Columns, name: Str, wanted: ColumnType) -> Change? {
   column = columns.get(name) else return :add(wanted)
   if column.column_type == wanted { none } else { :widen(wanted) }
+}
+
+// The type that the column would have to widen to, to hold this value.
+internal fn Column.wider_type(self, value: Value) -> ColumnType? {
+  claim every each: ColumnType { (result == each) == would_widen(value, self, each) }
+
+  needed = try @column_type.cell_or_wider(value)?.column_type()
+  if needed == @column_type { none } else { needed }
 }
 
 // Makes a source's changes, and returns how many columns that added.
@@ -59,6 +68,17 @@ internal fn apply(edit columns: Columns, source: Str, changes: Map<Text, Change>
   }
 
   added
+}
+
+// The column can't hold the value, and this is the narrowest type it can widen to that does.
+pub spec fn would_widen(value: Value, column: Column, wider: ColumnType) -> Bool {
+  current = column.column_type
+  not current.holds(value)
+    and current.widens_to(wider)
+    and wider.holds(value)
+    and every each: ColumnType {
+      not (current.widens_to(each) and each.holds(value)) or Int(wider) <= Int(each)
+    }
 }
 
 // Only new names are added, and only existing columns are widened, each to a type that's wider.

@@ -84,14 +84,15 @@ fn Schema.place(
   if @columns.get(name) is some(column) {
     cell = column.column_type.cell_or_wider(value) else return :overflow(:conflict)
     fits = cell.column_type() == column.column_type
-    if fits or @is_familiar(source, name, cell.column_type()) { return :cell(cell) }
+    if fits or @is_familiar(:widening, source, name, cell.column_type()) { return :cell(cell) }
     return :overflow(:too_wide)
   }
 
   if name.size > @policy.max_name { return :overflow(:long_name) }
 
   for column_type in ColumnType.all {
-    if column_type.cell_for(value) is some(cell) and @is_familiar(source, name, column_type) {
+    if column_type.cell_for(value) is some(cell)
+        and @is_familiar(:column, source, name, column_type) {
       if not has_quota { return :overflow(:over_quota) }
       return if has_room { :cell(cell) } else { :overflow(:table_full) }
     }
@@ -101,6 +102,6 @@ fn Schema.place(
 }
 
 // Whether one more sighting would be enough.
-fn Schema.is_familiar(self, source: Str, name: Str, column_type: ColumnType) -> Bool {
-  @sightings(source, name, column_type) + 1 >= @policy.sightings
+fn Schema.is_familiar(self, goal: Goal, source: Str, name: Str, column_type: ColumnType) -> Bool {
+  @seen.count(goal, source, name, column_type) + 1 >= @policy.sightings
 }

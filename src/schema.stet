@@ -5,24 +5,21 @@ part placing, placing_specs, schema_specs
 import ./cell { Cell, ColumnType, has_type }
 import ./column {
   Change, Column, Columns, additions, apply, can_apply, change_to, count_added_by, is_changed_by,
+  would_widen,
 }
-import ./memory { Memory, types_where }
+import ./memory { Memory }
 import ./opening { Flat, Object, depth_zero_opens_nothing, fields_of, open_objects }
 import ./policy { Policy }
 import ./record { Record, Value }
 import ./row { Row }
+import ./sightings { Goal, Overflow, Sightings }
 
 must only panic explicitly
 
 pub type Schema {
   pub readonly policy: Policy,
   pub readonly columns: Columns,
-
-  // By source, the sightings toward new columns and toward wider ones. They're kept apart so that
-  // neither kind counts as the other, or pushes it out of memory.
-  seen: Map<Text, Memory> = Map(),
-  seen_too_wide: Map<Text, Memory> = Map(),
-
+  seen: Sightings = Sightings.new(),
   added: Map<Text, Size>,  // By source. This saves counting the columns for each record.
 }
   claim every source: Text { count_added_by(@columns, source) <= @policy.quota_of(source) }
@@ -30,10 +27,10 @@ pub type Schema {
     count_added_by(@columns, source) == (@added.get(source) else 0)
   }
   claim every source: Text, name: Text {
-    if @remembers(:column, source, name) { name.size <= @policy.max_name }
+    if @memory_of(:column, source).has(name) { name.size <= @policy.max_name }
   }
   claim every source: Text, name: Text {
-    if @remembers(:widening, source, name) { @columns.has(name) }
+    if @memory_of(:widening, source).has(name) { @columns.has(name) }
   }
   claim every method {
     @columns.size == (old @columns).size or @policy.has_room_for(@columns.size)
@@ -96,12 +93,12 @@ pub fn Schema.new(take policy: Policy, take columns: Columns = Map()) -> Schema 
 
   claim if succeeds {
     every goal: Goal, source: Text, name: Text, each: ColumnType {
-      result.count(goal, source, name, each) == 0
+      result.memory_of(goal, source).count(name, each) == 0
     }
   }
 
   claim if succeeds {
-    every goal: Goal, source: Text { result.names_held(goal, source) == 0 }
+    every goal: Goal, source: Text { result.memory_of(goal, source).names_held() == 0 }
   }
 
   claim if succeeds {
@@ -159,11 +156,11 @@ pub fn Schema.is_valid(self, row: Row) -> Bool {
 // Once the field has a column, the count starts again, and is of values that were too wide for it
 // and would have widened it to this type.
 pub fn Schema.sightings(self, source: Str, name: Str, column_type: ColumnType) -> Size {
-  claim result
-    == @count(if @columns.has(name) { :widening } else { :column }, source, name, column_type)
+  spec memory = @memory_of(if @columns.has(name) { :widening } else { :column }, source)
 
-  by_source = if @columns.has(name) { @seen_too_wide } else { @seen }
-  by_source.get(source)?.count(name, column_type) else 0
+  claim result == memory.count(name, column_type)
+
+  @seen.count(if @columns.has(name) { :widening } else { :column }, source, name, column_type)
 }
 
 // Works out how to store a record, and grows the schema to suit. If storing it can fail, use
@@ -174,9 +171,7 @@ pub fn Schema.accept(edit self, source: Str, record: Record) -> Accepted fails R
   claim fails == (old self).rejects(source, record)
   claim if fails { identical(self, old self) } else { @follows(old self, source, fields, result) }
   claim if succeeds { identical(result, (old self).examine(source, record)) }
-  claim if succeeds { @has_counted(old self, source, result.row.overflow) }
-  claim if succeeds { @aged_out_only_stale(old self, source, result.row.overflow) }
-  claim if succeeds { @stays_bounded(old self, source, result.row.overflow) }
+  claim if succeeds { @has_noted(old self, source, result.row.overflow) }
 
   @accept_with(source, record, _ => {})
 }
@@ -193,9 +188,7 @@ pub fn Schema.accept_with<E>(
 
   claim if fails { identical(self, old self) } else { @follows(old self, source, fields, result) }
   claim if succeeds { identical(result, (old self).examine(source, record)) }
-  claim if succeeds { @has_counted(old self, source, result.row.overflow) }
-  claim if succeeds { @aged_out_only_stale(old self, source, result.row.overflow) }
-  claim if succeeds { @stays_bounded(old self, source, result.row.overflow) }
+  claim if succeeds { @has_noted(old self, source, result.row.overflow) }
 
   accepted = @examine(source, record)
 
@@ -225,8 +218,7 @@ pub fn Schema.forget_source(edit self, source: Str) {
 
   claim if (old self).is_stranger(source) { identical(self, old self) }
 
-  @seen.swap_remove(source)
-  @seen_too_wide.swap_remove(source)
+  @seen.forget_source(source)
 }
 
 // How many of a record's fields count toward `max_overflow`. Those that may yet earn a column, or a
@@ -294,155 +286,9 @@ fn Schema.commit(edit self, source: Str, accepted: Accepted) {
     matches(accepted.row, @columns) and @is_valid(accepted.row)
   }
 
-  claim @has_counted(old self, source, accepted.row.overflow)
-  claim @aged_out_only_stale(old self, source, accepted.row.overflow)
-  claim @stays_bounded(old self, source, accepted.row.overflow)
+  claim @has_noted(old self, source, accepted.row.overflow)
 
   count = apply(edit @columns, source, accepted.changes)
   if count > 0 { @added.get_or_insert(source, 0) += count }
-  prove every goal: Goal, name: Text {
-    identical(@seen_since(goal, source, name), (old self).seen_since(goal, source, name))
-  }
-
-  @note_sightings(source, accepted.row.overflow)
-}
-
-fn Schema.note_sightings(edit self, source: Str, overflow: Record) {
-  claim @has_counted(old self, source, overflow)
-  claim @aged_out_only_stale(old self, source, overflow)
-  claim @stays_bounded(old self, source, overflow)
-
-  // Memory is only freed between records, so one record mustn't bring too many names. There's a
-  // place for each column that the source may add, or a record that it has quota for could starve.
-  var places = max(@policy.memory, @policy.quota_of(source))
-  for name, value in overflow {
-    invariant every goal: Goal, other: Text, field: Text, each: ColumnType {
-      is_counted = other == source
-        and not _rest.has(field)
-        and @is_sighting(goal, source, overflow, field, each)
-      @count(goal, other, field, each)
-        == (old self).count(goal, other, field, each) + if is_counted { 1 } else { 0 }
-    }
-
-    invariant every goal: Goal, field: Text {
-      is_noted = not _rest.has(field) and @sighted_in(goal, source, overflow).has(field)
-      @is_recent(goal, source, field) == (is_noted or (old self).is_recent(goal, source, field))
-    }
-
-    invariant every goal: Goal, other: Text {
-      other == source or identical(@memory_of(goal, other), (old self).memory_of(goal, other))
-    }
-
-    invariant every goal: Goal {
-      @recent_size(goal, source)
-          <= (old self).recent_size(goal, source) + overflow.size - _rest.size()
-        and @older_size(goal, source) == (old self).older_size(goal, source)
-    }
-
-    invariant @recent_size(:column, source) + places
-      <= (old self).recent_size(:column, source) + most_sightings(@policy, source)
-    invariant places == max(
-      most_sightings(@policy, source)
-        - candidates_among(@policy, @columns, overflow, overflow.size - _rest.size()),
-      0,
-    )
-
-    prove (places > 0) == is_early(@policy, @columns, source, overflow, name)
-    @note_field(source, name, value, edit places)
-  }
-
-  spec noted = self
-  @age_out(source)
-  prove every goal: Goal, name: Text {
-    @ages(old self, goal, source, name, @sighted_in(goal, source, overflow))
-  } by {
-    noting_then_aging_out(
-      old self,
-      noted,
-      self,
-      goal,
-      source,
-      name,
-      @sighted_in(goal, source, overflow),
-    )
-  }
-}
-
-// A sighting toward a new column takes one of the record's `places`.
-fn Schema.note_field(edit self, source: Str, name: Str, value: Value, edit places: Int) {
-  spec has_place = old places > 0
-
-  claim places
-    == old places - if has_place and is_candidate(@policy, @columns, name, value) { 1 } else { 0 }
-  claim @recent_size(:column, source) + places
-    <= (old self).recent_size(:column, source) + old places
-  claim every goal: Goal, other: Text, field: Text, each: ColumnType {
-    is_counted =
-      other == source and field == name and @counts_for(goal, name, value, each, has_place)
-    @count(goal, other, field, each)
-      == (old self).count(goal, other, field, each) + if is_counted { 1 } else { 0 }
-  }
-
-  claim every goal: Goal, field: Text {
-    is_noted = field == name
-      and any each: ColumnType { @counts_for(goal, name, value, each, has_place) }
-    @is_recent(goal, source, field) == (is_noted or (old self).is_recent(goal, source, field))
-  }
-
-  claim every goal: Goal, other: Text {
-    other == source or identical(@memory_of(goal, other), (old self).memory_of(goal, other))
-  }
-
-  claim every goal: Goal {
-    @recent_size(goal, source) <= (old self).recent_size(goal, source) + 1
-      and @older_size(goal, source) == (old self).older_size(goal, source)
-  }
-
-  if @wider_type(name, value) is some(wider) {
-    @seen_too_wide.get_or_insert(source, Memory.new())
-      .note(name, types_where(each => each == wider))
-  } else if places > 0
-      and has_type(value)
-      and not @columns.has(name)
-      and name.size <= @policy.max_name {
-    @seen.get_or_insert(source, Memory.new()).note(name, types_where(each => each.holds(value)))
-    places -= 1
-  }
-}
-
-fn Schema.age_out(edit self, source: Str) {
-  claim every goal: Goal, name: Text, each: ColumnType {
-    @count(goal, source, name, each) == (old self).count(goal, source, name, each)
-      or (@count(goal, source, name, each) == 0
-        and not (old self).is_recent(goal, source, name)
-        and (old self).seen_since(goal, source, name).size() >= @policy.memory)
-  }
-
-  claim every goal: Goal, name: Text {
-    (old self).seen_since(goal, source, name).has_all(@seen_since(goal, source, name))
-  }
-
-  claim every goal: Goal, other: Text {
-    other == source or identical(@memory_of(goal, other), (old self).memory_of(goal, other))
-  }
-
-  claim every goal: Goal {
-    @recent_size(goal, source) < @policy.memory
-      and @older_size(goal, source)
-        <= max((old self).older_size(goal, source), (old self).recent_size(goal, source))
-  }
-
-  if edit @seen.get(source) is some(sightings) { sightings.age_out(@policy.memory) }
-  if edit @seen_too_wide.get(source) is some(sightings) { sightings.age_out(@policy.memory) }
-}
-
-// The type that a field's column would have to widen to, to hold this value.
-fn Schema.wider_type(self, name: Str, value: Value) -> ColumnType? {
-  claim every each: ColumnType {
-    (result == each) == (@columns.get(name) is some(column) and would_widen(value, column, each))
-  }
-
-  current = try @columns.get(name)?.column_type
-  needed = try current.cell_or_wider(value)?.column_type()
-  if needed == current { none } else { needed }
+  @seen.note(Overflow { policy: @policy, columns: @columns, source, fields: accepted.row.overflow })
 }

@@ -1,3 +1,5 @@
+import ./sightings { sources_in }
+
 // A caller only sees counts, so this looks at what's held.
 test "sources that are forgotten one after another leave nothing behind" {
   columns: Columns = Map.of_pairs([("n", Column { column_type: :int32 })])
@@ -9,9 +11,9 @@ test "sources that are forgotten one after another leave nothing behind" {
       _ = schema.accept(source, Map.of_pairs([("{trial} {i}", Value.bool(true))]))
     }
 
-    expect schema.seen.keys() == [source] and schema.seen_too_wide.keys() == [source]
+    expect Goal.all.all(goal => sources_in(schema.seen, goal) == [source])
 
     schema.forget_source(source)
-    expect schema.seen.is_empty() and schema.seen_too_wide.is_empty() and schema.added.is_empty()
+    expect Goal.all.all(goal => sources_in(schema.seen, goal) == []) and schema.added.is_empty()
   }
 }
