@@ -93,10 +93,7 @@ pub fn rows_outlast_growth(edit schema: Schema, first: Arrival, later: [Step]) -
   for step in later {
     invariant schema.is_valid(accepted.row)
 
-    match step {
-      :arrive(arrival) => _ = receive(edit schema, arrival)
-      :forget(gone) => schema.forget_source(gone)
-    }
+    _ = take_step(edit schema, step, first.source)
   }
 
   accepted.row
@@ -120,17 +117,8 @@ pub fn additions_stay_within_quota(
     // Neither a record nor forgetting changes this sum.
     invariant added + schema.quota_left(source) == quota
 
-    arrival = match step {
-      :arrive(next) => next
-      :forget(gone) => {
-        schema.forget_source(gone)
-        continue
-      }
-    }
-
-    if receive(edit schema, arrival) is some(accepted) and arrival.source == source {
-      spec added += additions(accepted.changes)
-    }
+    Received { accepted, .. } = take_step(edit schema, step, source) else continue
+    spec added += additions(accepted.changes)
   }
 
   proof_only(added <= quota and schema.quota_left(source) == quota - added)
@@ -177,25 +165,15 @@ pub fn no_column_is_added_early(
     invariant schema.memory_of(:column, source).count(name, column_type) <= sent
     invariant not was_early
 
-    arrival = match step {
-      :arrive(next) => next
-      :forget(gone) => {
-        schema.forget_source(gone)
-        spec sent = if gone == source { 0 } else { sent }
-        continue
-      }
-    }
-
+    spec sent = if step.forgets(source) { 0 } else { sent }
     spec before = schema
-    if receive(edit schema, arrival) is some(accepted) and arrival.source == source {
-      fields = arrival.fields(schema.policy)
+    Received { fields, accepted, .. } = take_step(edit schema, step, source) else continue
 
-      // The count only rose if this record has the field.
-      proof only_a_sighting_is_counted(before, schema, :column, source, accepted, name, column_type)
-      spec sent += if sends(fields, name, column_type) { 1 } else { 0 }
-      spec was_early =
-        was_early or (accepted.changes.get(name) == :add(column_type) and sent < policy.sightings)
-    }
+    // The count only rose if this record has the field.
+    proof only_a_sighting_is_counted(before, schema, :column, source, accepted, name, column_type)
+    spec sent += if sends(fields, name, column_type) { 1 } else { 0 }
+    spec was_early =
+      was_early or (accepted.changes.get(name) == :add(column_type) and sent < policy.sightings)
   }
 
   proof_only(not was_early)
@@ -227,47 +205,31 @@ pub fn no_column_is_added_late(
       or since.has_all(schema.memory_of(:column, source).seen_since(name))
     invariant not was_late
 
-    arrival = match step {
-      :arrive(next) => next
-      :forget(gone) => {
-        schema.forget_source(gone)
-        spec sent = if gone == source { 0 } else { sent }
-        continue
-      }
-    }
-
+    spec sent = if step.forgets(source) { 0 } else { sent }
     spec before = schema
-    if receive(edit schema, arrival) is some(accepted) and arrival.source == source {
-      fields = arrival.fields(schema.policy)
-      spec unfamiliar = unfamiliar_fields(schema, source, accepted)
+    Received { fields, accepted, .. } = take_step(edit schema, step, source) else continue
+    spec unfamiliar = unfamiliar_fields(schema, source, accepted)
 
-      // The schema noted just those fields, so any that pushed this one out were really sent.
-      spec sighted = overflow_of(schema, source, accepted).sighted(:column)
-      proof sightings_match_reasons(before, schema, source, fields, accepted)
-      proof accepting_ages(before, schema, :column, source, name, accepted)
-      proof subset_is_no_larger(
-        before.memory_of(:column, source).seen_since(name).union(sighted),
-        since.union(unfamiliar),
-      )
+    // The schema noted just those fields, so any that pushed this one out were really sent.
+    spec sighted = overflow_of(schema, source, accepted).sighted(:column)
+    proof sightings_match_reasons(before, schema, source, fields, accepted)
+    proof accepting_ages(before, schema, :column, source, name, accepted)
+    proof subset_is_no_larger(
+      before.memory_of(:column, source).seen_since(name).union(sighted),
+      since.union(unfamiliar),
+    )
 
-      spec since = if unfamiliar.has(name) { SpecSet<Text>() } else { since.union(unfamiliar) }
-      spec is_sent = sends(fields, name, column_type) and name.size <= policy.max_name
-      spec is_due = is_sent and sent + 1 >= policy.sightings and could_grow(schema, source)
-      spec is_counted = is_sent and overflow_of(schema, source, accepted).is_early(name)
-      spec sent = if is_counted {
-        sent + 1
-      } else if since.size() < policy.memory {
-        sent
-      } else {
-        0
-      }
+    spec since = if unfamiliar.has(name) { SpecSet<Text>() } else { since.union(unfamiliar) }
+    spec is_sent = sends(fields, name, column_type) and name.size <= policy.max_name
+    spec is_due = is_sent and sent + 1 >= policy.sightings and could_grow(schema, source)
+    spec is_counted = is_sent and overflow_of(schema, source, accepted).is_early(name)
+    spec sent = if is_counted { sent + 1 } else if since.size() < policy.memory { sent } else { 0 }
 
-      proof sent_field_is_added_or_counted(
-        before, schema, source, fields, accepted, name, column_type,
-      )
+    proof sent_field_is_added_or_counted(
+      before, schema, source, fields, accepted, name, column_type,
+    )
 
-      spec was_late = was_late or (is_due and not schema.columns.has(name))
-    }
+    spec was_late = was_late or (is_due and not schema.columns.has(name))
   }
 
   proof_only(not was_late)
@@ -459,29 +421,19 @@ pub fn no_column_widens_early(
     invariant schema.memory_of(:widening, source).count(name, wider) <= sent
     invariant not was_early
 
-    arrival = match step {
-      :arrive(next) => next
-      :forget(gone) => {
-        schema.forget_source(gone)
-        spec sent = if gone == source { 0 } else { sent }
-        continue
-      }
-    }
-
+    spec sent = if step.forgets(source) { 0 } else { sent }
     spec before = schema
-    if receive(edit schema, arrival) is some(accepted) and arrival.source == source {
-      fields = arrival.fields(schema.policy)
-      spec is_sent = needs(fields, before.columns, name, wider)
-      prove if needs(fields, schema.columns, name, wider) { is_sent }
+    Received { record, fields, accepted } = take_step(edit schema, step, source) else continue
+    spec is_sent = needs(fields, before.columns, name, wider)
+    prove if needs(fields, schema.columns, name, wider) { is_sent }
 
-      // The count only rose if this record needs the wider type.
-      proof only_a_sighting_is_counted(before, schema, :widening, source, accepted, name, wider)
-      proof only_a_needed_widening_is_made(before, source, arrival.record, name, wider)
+    // The count only rose if this record needs the wider type.
+    proof only_a_sighting_is_counted(before, schema, :widening, source, accepted, name, wider)
+    proof only_a_needed_widening_is_made(before, source, record, name, wider)
 
-      spec sent += if is_sent { 1 } else { 0 }
-      spec was_early =
-        was_early or (accepted.changes.get(name) == :widen(wider) and sent < policy.sightings)
-    }
+    spec sent += if is_sent { 1 } else { 0 }
+    spec was_early =
+      was_early or (accepted.changes.get(name) == :widen(wider) and sent < policy.sightings)
   }
 
   proof_only(not was_early)
@@ -523,45 +475,35 @@ pub fn no_column_widens_late(
     // The schema never counts less than was sent, so it can't miss a widening that's due.
     invariant not was_late
 
-    arrival = match step {
-      :arrive(next) => next
-      :forget(gone) => {
-        schema.forget_source(gone)
-        spec sent = if gone == source { 0 } else { sent }
-        continue
-      }
+    spec sent = if step.forgets(source) { 0 } else { sent }
+    spec before = schema
+    Received { record, fields, accepted } = take_step(edit schema, step, source) else continue
+    spec too_wide = too_wide_fields(accepted)
+
+    // The schema noted just those fields, so any that pushed this one out were really sent.
+    spec sighted = overflow_of(schema, source, accepted).sighted(:widening)
+    proof sightings_match_reasons(before, schema, source, fields, accepted)
+    proof accepting_ages(before, schema, :widening, source, name, accepted)
+    proof subset_is_no_larger(
+      before.memory_of(:widening, source).seen_since(name).union(sighted),
+      since.union(too_wide),
+    )
+
+    spec is_sent = needs(fields, before.columns, name, wider)
+    spec has_widened = accepted.changes.get(name) == :widen(wider)
+    proof needed_widening_is_made_or_awaited(before, source, record, name, wider)
+    prove if is_sent and not has_widened {
+      overflow_of(schema, source, accepted).is_sighting(:widening, name, wider)
     }
 
-    spec before = schema
-    if receive(edit schema, arrival) is some(accepted) and arrival.source == source {
-      fields = arrival.fields(schema.policy)
-      spec too_wide = too_wide_fields(accepted)
-
-      // The schema noted just those fields, so any that pushed this one out were really sent.
-      spec sighted = overflow_of(schema, source, accepted).sighted(:widening)
-      proof sightings_match_reasons(before, schema, source, fields, accepted)
-      proof accepting_ages(before, schema, :widening, source, name, accepted)
-      proof subset_is_no_larger(
-        before.memory_of(:widening, source).seen_since(name).union(sighted),
-        since.union(too_wide),
-      )
-
-      spec is_sent = needs(fields, before.columns, name, wider)
-      spec has_widened = accepted.changes.get(name) == :widen(wider)
-      proof needed_widening_is_made_or_awaited(before, source, arrival.record, name, wider)
-      prove if is_sent and not has_widened {
-        overflow_of(schema, source, accepted).is_sighting(:widening, name, wider)
-      }
-
-      spec was_late = was_late or (is_sent and sent + 1 >= policy.sightings and not has_widened)
-      spec since = if too_wide.has(name) { SpecSet<Text>() } else { since.union(too_wide) }
-      spec sent = if has_widened or since.size() >= policy.memory {
-        0
-      } else if is_sent {
-        sent + 1
-      } else {
-        sent
-      }
+    spec was_late = was_late or (is_sent and sent + 1 >= policy.sightings and not has_widened)
+    spec since = if too_wide.has(name) { SpecSet<Text>() } else { since.union(too_wide) }
+    spec sent = if has_widened or since.size() >= policy.memory {
+      0
+    } else if is_sent {
+      sent + 1
+    } else {
+      sent
     }
   }
 
@@ -619,20 +561,11 @@ pub fn a_flood_takes_bounded_memory(
 
     invariant not is_gone or schema.is_stranger(source)
 
-    arrival = match step {
-      :arrive(next) => next
-      :forget(gone) => {
-        schema.forget_source(gone)
-        spec widest = if gone == source { 0 } else { widest }
-        spec is_gone = is_gone or gone == source
-        continue
-      }
-    }
-
-    if receive(edit schema, arrival) is some(accepted) and arrival.source == source {
-      spec widest = max(widest, accepted.row.overflow.size)
-      spec is_gone = false
-    }
+    spec widest = if step.forgets(source) { 0 } else { widest }
+    spec is_gone = is_gone or step.forgets(source)
+    Received { accepted, .. } = take_step(edit schema, step, source) else continue
+    spec widest = max(widest, accepted.row.overflow.size)
+    spec is_gone = false
   }
 
   proof_only(
@@ -660,10 +593,7 @@ pub fn the_policy_bounds_unfamiliar_names(
     invariant schema.memory_of(:column, source).recent_size() < policy.memory
     invariant schema.memory_of(:column, source).older_size() < 2 * policy.memory + quota
 
-    match step {
-      :arrive(arrival) => _ = receive(edit schema, arrival)
-      :forget(gone) => schema.forget_source(gone)
-    }
+    _ = take_step(edit schema, step, source)
   }
 
   proof_only(schema.memory_of(:column, source).names_held() < 3 * policy.memory + quota)
@@ -739,6 +669,26 @@ proof fn sightings_match_reasons(
     after.columns.get(name) == before.columns.get(name)
   }
 }
+
+// A record that was accepted, its fields once its objects are opened, and the answer.
+data Received { record: Record, fields: Record, accepted: Accepted }
+
+// Takes any step, and returns none unless it's a record from this source that's accepted.
+fn take_step(edit schema: Schema, step: Step, source: Str) -> Received? {
+  match step {
+    :arrive(arrival) => {
+      accepted = try receive(edit schema, arrival)
+      if arrival.source != source { return none }
+      Received { record: arrival.record, fields: arrival.fields(schema.policy), accepted }
+    }
+    :forget(gone) => {
+      schema.forget_source(gone)
+      none
+    }
+  }
+}
+
+spec fn Step.forgets(self, source: Str) -> Bool { self is :forget(gone) and gone == source }
 
 // A law's `proof_only` result can't depend on `fields_of`, which isn't known to return.
 fn Arrival.fields(self, policy: Policy) -> Record {
