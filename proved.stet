@@ -1,5 +1,11 @@
 // Laws about what `save` is given, a restart, and a whole stream of records, in which any source
 // may be forgotten at any point. This file is only here for its proofs.
+//
+// Each `pub fn` is a law, and the terms that it's stated in follow it. proofs/streams.stet defines
+// a stream, and the other two parts have the lemmas. Promises about a single call are claims on
+// that call, in src/.
+
+part proofs/counting, proofs/getting_in, proofs/streams
 
 import ./src/cell { ColumnType }
 import ./src/closing { is_rebuilt }
@@ -11,72 +17,7 @@ import ./src/row { Row }
 import ./src/schema { Accepted, Rejected, Schema }
 import ./src/sightings { Goal, Overflow }
 
-pub data Arrival { source: Text, record: Record, save_fails: Bool }
-
-pub type Step = arrive(Arrival) | forget(Text)
-
-data NotSaved {}
-
-pub type Outcome = accepted(Accepted) | rejected | not_saved
-
-// Returns how the call ended, and all that `save` was given. A claim on `accept_with` can't see
-// that, and it's what changes the caller's table.
-pub fn rejected_records_are_never_saved(
-  edit schema: Schema,
-  arrival: Arrival,
-) -> (Outcome, List<Accepted>) {
-  claim (result.0 is :rejected) == (old schema).rejects(arrival.source, arrival.record)
-  claim match result.0 {
-    :rejected => result.1.is_empty()
-    :not_saved => arrival.save_fails and result.1.size == 1
-    :accepted(accepted) =>
-      not arrival.save_fails and result.1.size == 1 and identical(result.1[0], accepted)
-  }
-
-  var given = List<Accepted>()
-  accepted = schema.accept_with(arrival.source, arrival.record, each => {
-    given.push(each)
-    if arrival.save_fails { fail NotSaved {} }
-  }) catch failure {
-    return (if failure is Rejected(_) { :rejected } else { :not_saved }, given)
-  }
-
-  (:accepted(accepted), given)
-}
-
-// A sender that keeps to the table's columns loses no record, whatever the policy's limits are.
-pub fn a_record_that_fits_gets_in(edit schema: Schema, source: Str, record: Record) {
-  proved require fits(fields_of(schema.policy, record), schema.columns)
-
-  claim succeeds
-
-  proof no_field_that_fits_counts(schema, source, record)
-  _ = schema.accept(source, record)
-}
-
-proof fn no_field_that_fits_counts(schema: Schema, source: Str, record: Record) {
-  spec fields = fields_of(schema.policy, record)
-
-  require fits(fields, schema.columns)
-
-  claim if schema.examine(source, record) returns accepted { schema.excess(source, accepted) == 0 }
-
-  if schema.examine(source, record) returns accepted {
-    prove every name, _ in accepted.reasons {
-      accepted.row.overflow.has(name)
-        and identical(accepted.row.overflow.get(name), fields.get(name))
-    }
-
-    prove every name, reason in accepted.reasons { reason == :untyped and schema.columns.has(name) }
-  }
-}
-
-// Each field has a column, and its value is null or fits there.
-spec fn fits(fields: Record, columns: Columns) -> Bool {
-  every name, value in fields {
-    columns.get(name) is some(column) and (value is :null or column.column_type.holds(value))
-  }
-}
+// ## Rows
 
 // Whatever follows a record, its row is still valid and still rebuilds it.
 pub fn rows_outlast_growth(edit schema: Schema, first: Arrival, later: [Step]) -> Row? {
@@ -99,50 +40,7 @@ pub fn rows_outlast_growth(edit schema: Schema, first: Arrival, later: [Step]) -
   accepted.row
 }
 
-// This counts what the caller is told to add, and doesn't rely on the schema's own bookkeeping.
-// What's left is exact, so a source isn't denied any of its quota either. Being forgotten gives
-// none of it back.
-pub fn additions_stay_within_quota(
-  edit schema: Schema,
-  source: Str,
-  stream: [Step],
-) -> ProofOnly<Bool> {
-  claim result
-
-  spec quota = schema.policy.quotas.get(source) else schema.policy.quota
-  spec var added = count_added_by(schema.columns, source)
-  for step in stream {
-    invariant added == count_added_by(schema.columns, source)
-
-    // Neither a record nor forgetting changes this sum.
-    invariant added + schema.quota_left(source) == quota
-
-    Received { accepted, .. } = take_step(edit schema, step, source) else continue
-    spec added += additions(accepted.changes)
-  }
-
-  proof_only(added <= quota and schema.quota_left(source) == quota - added)
-}
-
-// A restart from the saved columns keeps every row valid and refills no quota. It's only refused
-// under a policy that lowers some source's quota.
-pub fn restart_keeps_rows_and_quotas(schema: Schema, policy: Policy) -> Schema? {
-  claim if result is some(restarted) {
-    every row: Row { restarted.is_valid(row) == schema.is_valid(row) }
-  }
-
-  claim every source: Text {
-    used = schema.policy.quota_of(source) - schema.quota_left(source)
-    if result is some(restarted) {
-      restarted.quota_left(source) == policy.quota_of(source) - used
-    }
-  }
-
-  claim result is not none
-    or any source: Text { policy.quota_of(source) < schema.policy.quota_of(source) }
-
-  Schema.new(policy, schema.columns) catch _ { return none }
-}
+// ## Adding columns
 
 // A column is only added once its source has really sent the field often enough, with values that
 // the column's type holds. This counts the accepted records since the source was last forgotten,
@@ -177,6 +75,11 @@ pub fn no_column_is_added_early(
   }
 
   proof_only(not was_early)
+}
+
+// Whether a record has this field, with a value that the type holds.
+spec fn sends(fields: Record, name: Str, column_type: ColumnType) -> Bool {
+  fields.get(name) is some(value) and column_type.holds(value)
 }
 
 // A field that has been sent often enough has a column, unless its name is too long, its source has
@@ -235,170 +138,23 @@ pub fn no_column_is_added_late(
   proof_only(not was_late)
 }
 
-proof fn sent_field_is_added_or_counted(
-  before: Schema,
-  after: Schema,
-  source: Str,
-  fields: Record,
-  accepted: Accepted,
-  name: Str,
-  column_type: ColumnType,
-) {
-  require after.follows(before, source, fields, accepted) and accepted.suits(before.columns)
-  require after.has_noted(before, source, accepted.row.overflow)
+// The fields that were diverted for want of a column, and came early enough to be sightings.
+spec fn unfamiliar_fields(after: Schema, source: Str, accepted: Accepted) -> SpecSet<Text> {
+  SpecSet.of(accepted.row.overflow.keys()).filter(name => {
+    accepted.reasons.get(name) is some(:unfamiliar | :over_quota | :table_full)
+      and overflow_of(after, source, accepted).is_early(name)
+  })
+}
 
-  spec count = before.memory_of(:column, source).count(name, column_type) + 1
-  spec is_still_new = sends(fields, name, column_type) and after.could_add(name)
-  claim if is_still_new {
-    count < after.policy.sightings or not could_grow(after, source)
-  }
-
-  claim if is_still_new and overflow_of(after, source, accepted).is_early(name) {
-    after.memory_of(:column, source).count(name, column_type) == count
-      and unfamiliar_fields(after, source, accepted).has(name)
-  }
+spec fn overflow_of(after: Schema, source: Str, accepted: Accepted) -> Overflow {
+  Overflow { policy: after.policy, columns: after.columns, source, fields: accepted.row.overflow }
 }
 
 spec fn could_grow(schema: Schema, source: Str) -> Bool {
   schema.quota_left(source) > 0 and schema.policy.has_room_for(schema.columns.size + 1)
 }
 
-// If a lone source keeps sending a record of new fields, and has quota and room for them all, it's
-// never rejected, whatever `max_overflow` is. Each field has its column after `sightings` records,
-// however small `memory` is.
-pub fn a_steady_record_gets_in(edit schema: Schema, source: Str, record: Record, times: Size) {
-  spec fields = fields_of(old schema.policy, record)
-
-  proved require fields.size <= schema.quota_left(source)
-  proved require schema.policy.has_room_for(schema.columns.size + fields.size)
-  proved require every name, value in fields {
-    schema.could_add(name) and any each: ColumnType { each.holds(value) }
-  }
-
-  claim succeeds
-  claim times < schema.policy.sightings or every name, _ in fields { schema.columns.has(name) }
-
-  for sent in 0..times {
-    // A record that's on course isn't rejected, and accepting it keeps it on course.
-    invariant is_on_course(schema, source, fields, sent)
-
-    spec before = schema
-    proof no_field_on_course_counts(schema, source, record, sent)
-    accepted = schema.accept(source, record)
-    proof accepting_keeps_the_course(before, schema, source, fields, accepted, sent)
-  }
-}
-
-// Each field has a column that holds its value, or else has been counted every time that it was
-// sent, and there's quota and room left for all of those.
-spec fn is_on_course(schema: Schema, source: Str, record: Record, sent: Int) -> Bool {
-  needed = without_columns(schema, record).size()
-  needed <= schema.quota_left(source)
-    and schema.policy.has_room_for(schema.columns.size + needed)
-    and every name, value in record {
-      if schema.columns.get(name) is some(column) {
-        column.column_type.holds(value)
-      } else {
-        name.size <= schema.policy.max_name
-          and sent < schema.policy.sightings
-          and (any each: ColumnType { each.holds(value) })
-          and every each: ColumnType {
-            if each.holds(value) { schema.memory_of(:column, source).count(name, each) >= sent }
-          }
-      }
-    }
-}
-
-spec fn without_columns(schema: Schema, record: Record) -> SpecSet<Text> {
-  opaque
-
-  claim every name: Text {
-    result.has(name) == (record.has(name) and not schema.columns.has(name))
-  }
-
-  claim result.size() <= record.size
-
-  SpecSet.of(record.keys()).filter(name => not schema.columns.has(name))
-}
-
-proof fn no_field_on_course_counts(schema: Schema, source: Str, record: Record, sent: Int) {
-  spec fields = fields_of(schema.policy, record)
-
-  require is_on_course(schema, source, fields, sent)
-
-  claim if schema.examine(source, record) returns accepted {
-    schema.excess(source, accepted) == 0
-      and additions(accepted.changes) + accepted.reasons.size
-        <= without_columns(schema, fields).size()
-      and every _, reason in accepted.reasons { reason == :unfamiliar }
-  }
-
-  if schema.examine(source, record) returns accepted {
-    changed = SpecSet.of(accepted.changes.keys())
-    diverted = SpecSet.of(accepted.reasons.keys())
-    prove every name, _ in accepted.changes { fields.has(name) and not schema.columns.has(name) }
-    prove every name, reason in accepted.reasons {
-      fields.has(name) and not schema.columns.has(name) and not accepted.changes.has(name)
-    }
-
-    prove changed.size() == accepted.changes.size and diverted.size() == accepted.reasons.size
-    prove not changed.has_any(diverted)
-    prove changed.union(diverted).size() == changed.size() + diverted.size()
-    subset_is_no_larger(changed.union(diverted), without_columns(schema, fields))
-    prove additions(accepted.changes) + accepted.reasons.size <= schema.quota_left(source)
-    prove every _, reason in accepted.reasons { reason == :unfamiliar }
-  }
-}
-
-proof fn accepting_keeps_the_course(
-  before: Schema,
-  after: Schema,
-  source: Str,
-  record: Record,
-  accepted: Accepted,
-  sent: Int,
-) {
-  require is_on_course(before, source, record, sent)
-  require after.follows(before, source, record, accepted)
-    and after.has_noted(before, source, accepted.row.overflow)
-  require accepted.suits(before.columns)
-  require additions(accepted.changes) + accepted.reasons.size
-    <= without_columns(before, record).size()
-  require every _, reason in accepted.reasons { reason == :unfamiliar }
-
-  claim is_on_course(after, source, record, sent + 1)
-
-  diverted = SpecSet.of(accepted.reasons.keys())
-  prove every name, _ in record {
-    if not after.columns.has(name) {
-      accepted.row.overflow.has(name) and accepted.reasons.get(name) == :unfamiliar
-    }
-  }
-
-  prove diverted.size() == accepted.reasons.size
-  prove diverted.has_all(SpecSet.of(accepted.row.overflow.keys()))
-  subset_is_no_larger(SpecSet.of(accepted.row.overflow.keys()), diverted)
-  prove accepted.row.overflow.size <= after.policy.quota_of(source)
-  prove every name, _ in accepted.row.overflow {
-    overflow_of(after, source, accepted).is_early(name)
-  }
-
-  prove diverted.has_all(without_columns(after, record))
-  subset_is_no_larger(without_columns(after, record), diverted)
-  prove every name, value in record {
-    if after.columns.get(name) is some(column) { column.column_type.holds(value) }
-  }
-
-  prove after.policy.has_room_for(after.columns.size + without_columns(after, record).size())
-  prove every name, value in record {
-    every each: ColumnType {
-      if not after.columns.has(name) and each.holds(value) {
-        overflow_of(after, source, accepted).is_sighting(:column, name, each)
-          and after.memory_of(:column, source).count(name, each) >= sent + 1
-      }
-    }
-  }
-}
+// ## Widening columns
 
 // A column only widens once one source has really sent enough values that needed the wider type,
 // since the field has had its column. This too counts the accepted records since the source was
@@ -439,17 +195,11 @@ pub fn no_column_widens_early(
   proof_only(not was_early)
 }
 
-proof fn only_a_needed_widening_is_made(
-  schema: Schema,
-  source: Str,
-  record: Record,
-  name: Str,
-  wider: ColumnType,
-) {
-  claim if schema.examine(source, record) returns accepted
-      and accepted.changes.get(name) == :widen(wider) {
-    needs(fields_of(schema.policy, record), schema.columns, name, wider)
-  }
+// Whether a record has this field, with a value that would widen its column to this type.
+spec fn needs(fields: Record, columns: Columns, name: Str, wider: ColumnType) -> Bool {
+  fields.get(name) is some(value)
+    and columns.get(name) is some(column)
+    and would_widen(value, column, wider)
 }
 
 // The record that makes it that many widens the column, whatever quota its source has. The count
@@ -510,34 +260,130 @@ pub fn no_column_widens_late(
   proof_only(not was_late)
 }
 
-proof fn needed_widening_is_made_or_awaited(
-  schema: Schema,
+spec fn too_wide_fields(accepted: Accepted) -> SpecSet<Text> {
+  SpecSet.of(accepted.row.overflow.keys()).filter(name => accepted.reasons.get(name) == :too_wide)
+}
+
+// ## Quotas and restarts
+
+// This counts what the caller is told to add, and doesn't rely on the schema's own bookkeeping.
+// What's left is exact, so a source isn't denied any of its quota either. Being forgotten gives
+// none of it back.
+pub fn additions_stay_within_quota(
+  edit schema: Schema,
   source: Str,
-  record: Record,
-  name: Str,
-  wider: ColumnType,
-) {
-  claim if needs(fields_of(schema.policy, record), schema.columns, name, wider)
-      and schema.examine(source, record) returns accepted {
-    if schema.memory_of(:widening, source).count(name, wider) + 1 >= schema.policy.sightings {
-      accepted.changes.get(name) == :widen(wider)
-    } else {
-      not accepted.changes.has(name)
-        and accepted.row.overflow.has(name)
-        and accepted.reasons.get(name) == :too_wide
+  stream: [Step],
+) -> ProofOnly<Bool> {
+  claim result
+
+  spec quota = schema.policy.quotas.get(source) else schema.policy.quota
+  spec var added = count_added_by(schema.columns, source)
+  for step in stream {
+    invariant added == count_added_by(schema.columns, source)
+
+    // Neither a record nor forgetting changes this sum.
+    invariant added + schema.quota_left(source) == quota
+
+    Received { accepted, .. } = take_step(edit schema, step, source) else continue
+    spec added += additions(accepted.changes)
+  }
+
+  proof_only(added <= quota and schema.quota_left(source) == quota - added)
+}
+
+// A restart from the saved columns keeps every row valid and refills no quota. It's only refused
+// under a policy that lowers some source's quota.
+pub fn restart_keeps_rows_and_quotas(schema: Schema, policy: Policy) -> Schema? {
+  claim if result is some(restarted) {
+    every row: Row { restarted.is_valid(row) == schema.is_valid(row) }
+  }
+
+  claim every source: Text {
+    used = schema.policy.quota_of(source) - schema.quota_left(source)
+    if result is some(restarted) {
+      restarted.quota_left(source) == policy.quota_of(source) - used
     }
   }
 
-  fields = fields_of(schema.policy, record)
-  if needs(fields, schema.columns, name, wider)
-      and schema.examine(source, record) returns accepted {
-    prove identical(accepted.row.get(name), fields.get(name))
-    prove schema.sightings(source, name, wider)
-      == schema.memory_of(:widening, source).count(name, wider)
-    prove if accepted.row.cells.get(name) is some(cell) { cell.column_type() == wider }
-    prove accepted.row.cells.has(name) or accepted.reasons.get(name) == :too_wide
+  claim result is not none
+    or any source: Text { policy.quota_of(source) < schema.policy.quota_of(source) }
+
+  Schema.new(policy, schema.columns) catch _ { return none }
+}
+
+// ## Rejecting and saving
+
+pub type Outcome = accepted(Accepted) | rejected | not_saved
+
+// Returns how the call ended, and all that `save` was given. A claim on `accept_with` can't see
+// that, and it's what changes the caller's table.
+pub fn rejected_records_are_never_saved(
+  edit schema: Schema,
+  arrival: Arrival,
+) -> (Outcome, List<Accepted>) {
+  claim (result.0 is :rejected) == (old schema).rejects(arrival.source, arrival.record)
+  claim match result.0 {
+    :rejected => result.1.is_empty()
+    :not_saved => arrival.save_fails and result.1.size == 1
+    :accepted(accepted) =>
+      not arrival.save_fails and result.1.size == 1 and identical(result.1[0], accepted)
+  }
+
+  var given = List<Accepted>()
+  accepted = schema.accept_with(arrival.source, arrival.record, each => {
+    given.push(each)
+    if arrival.save_fails { fail NotSaved {} }
+  }) catch failure {
+    return (if failure is Rejected(_) { :rejected } else { :not_saved }, given)
+  }
+
+  (:accepted(accepted), given)
+}
+
+// A sender that keeps to the table's columns loses no record, whatever the policy's limits are.
+pub fn a_record_that_fits_gets_in(edit schema: Schema, source: Str, record: Record) {
+  proved require fits(fields_of(schema.policy, record), schema.columns)
+
+  claim succeeds
+
+  proof no_field_that_fits_counts(schema, source, record)
+  _ = schema.accept(source, record)
+}
+
+// Each field has a column, and its value is null or fits there.
+spec fn fits(fields: Record, columns: Columns) -> Bool {
+  every name, value in fields {
+    columns.get(name) is some(column) and (value is :null or column.column_type.holds(value))
   }
 }
+
+// If a lone source keeps sending a record of new fields, and has quota and room for them all, it's
+// never rejected, whatever `max_overflow` is. Each field has its column after `sightings` records,
+// however small `memory` is.
+pub fn a_steady_record_gets_in(edit schema: Schema, source: Str, record: Record, times: Size) {
+  spec fields = fields_of(old schema.policy, record)
+
+  proved require fields.size <= schema.quota_left(source)
+  proved require schema.policy.has_room_for(schema.columns.size + fields.size)
+  proved require every name, value in fields {
+    schema.could_add(name) and any each: ColumnType { each.holds(value) }
+  }
+
+  claim succeeds
+  claim times < schema.policy.sightings or every name, _ in fields { schema.columns.has(name) }
+
+  for sent in 0..times {
+    // A record that's on course isn't rejected, and accepting it keeps it on course.
+    invariant is_on_course(schema, source, fields, sent)
+
+    spec before = schema
+    proof no_field_on_course_counts(schema, source, record, sent)
+    accepted = schema.accept(source, record)
+    proof accepting_keeps_the_course(before, schema, source, fields, accepted, sent)
+  }
+}
+
+// ## Memory
 
 // However many names a source floods it with, a schema holds fewer than twice `memory` of them,
 // beyond one record's overflow. That goes for fields that need a column, and again for those that
@@ -597,140 +443,4 @@ pub fn the_policy_bounds_unfamiliar_names(
   }
 
   proof_only(schema.memory_of(:column, source).names_held() < 3 * policy.memory + quota)
-}
-
-// The fields that were diverted for want of a column, and came early enough to be sightings.
-spec fn unfamiliar_fields(after: Schema, source: Str, accepted: Accepted) -> SpecSet<Text> {
-  SpecSet.of(accepted.row.overflow.keys()).filter(name => {
-    accepted.reasons.get(name) is some(:unfamiliar | :over_quota | :table_full)
-      and overflow_of(after, source, accepted).is_early(name)
-  })
-}
-
-spec fn too_wide_fields(accepted: Accepted) -> SpecSet<Text> {
-  SpecSet.of(accepted.row.overflow.keys()).filter(name => accepted.reasons.get(name) == :too_wide)
-}
-
-proof fn only_a_sighting_is_counted(
-  before: Schema,
-  after: Schema,
-  goal: Goal,
-  source: Str,
-  accepted: Accepted,
-  name: Str,
-  column_type: ColumnType,
-) {
-  require after.has_noted(before, source, accepted.row.overflow)
-
-  claim after.memory_of(goal, source).count(name, column_type)
-    <= before.memory_of(goal, source).count(name, column_type)
-      + if overflow_of(after, source, accepted).is_sighting(goal, name, column_type) {
-        1
-      } else {
-        0
-      }
-}
-
-proof fn accepting_ages(
-  before: Schema,
-  after: Schema,
-  goal: Goal,
-  source: Str,
-  name: Str,
-  accepted: Accepted,
-) {
-  require after.has_noted(before, source, accepted.row.overflow)
-
-  spec sighted = overflow_of(after, source, accepted).sighted(goal)
-  claim after.memory_of(goal, source)
-    .ages(before.memory_of(goal, source), name, sighted, after.policy.memory)
-}
-
-proof fn sightings_match_reasons(
-  before: Schema,
-  after: Schema,
-  source: Str,
-  fields: Record,
-  accepted: Accepted,
-) {
-  require after.follows(before, source, fields, accepted) and accepted.suits(before.columns)
-
-  claim every name: Text {
-    overflow_of(after, source, accepted).sighted(:column).has(name)
-      == unfamiliar_fields(after, source, accepted).has(name)
-  }
-
-  claim every name: Text {
-    overflow_of(after, source, accepted).sighted(:widening).has(name)
-      == too_wide_fields(accepted).has(name)
-  }
-
-  prove every name, _ in accepted.row.overflow {
-    after.columns.get(name) == before.columns.get(name)
-  }
-}
-
-// A record that was accepted, its fields once its objects are opened, and the answer.
-data Received { record: Record, fields: Record, accepted: Accepted }
-
-// Takes any step, and returns none unless it's a record from this source that's accepted.
-fn take_step(edit schema: Schema, step: Step, source: Str) -> Received? {
-  match step {
-    :arrive(arrival) => {
-      accepted = try receive(edit schema, arrival)
-      if arrival.source != source { return none }
-      Received { record: arrival.record, fields: arrival.fields(schema.policy), accepted }
-    }
-    :forget(gone) => {
-      schema.forget_source(gone)
-      none
-    }
-  }
-}
-
-spec fn Step.forgets(self, source: Str) -> Bool { self is :forget(gone) and gone == source }
-
-// A law's `proof_only` result can't depend on `fields_of`, which isn't known to return.
-fn Arrival.fields(self, policy: Policy) -> Record {
-  claim identical(result, fields_of(policy, @record))
-
-  if policy.depth == 0 { @record } else { open_objects(policy, @record).fields }
-}
-
-fn receive(edit schema: Schema, arrival: Arrival) -> Accepted? {
-  claim if result is none { identical(schema, old schema) }
-  claim schema.remembers_others_as(old schema, arrival.source)
-  claim every goal: Goal, other: Text, name: Text {
-    other == arrival.source
-      or identical(
-        schema.memory_of(goal, other).seen_since(name),
-        (old schema).memory_of(goal, other).seen_since(name),
-      )
-  }
-
-  schema.accept_with(arrival.source, arrival.record, _ => {
-    if arrival.save_fails { fail NotSaved {} }
-  }) catch _ {
-    return none
-  }
-}
-
-// Whether a record has this field, with a value that the type holds.
-spec fn sends(fields: Record, name: Str, column_type: ColumnType) -> Bool {
-  fields.get(name) is some(value) and column_type.holds(value)
-}
-
-// Whether a record has this field, with a value that would widen its column to this type.
-spec fn needs(fields: Record, columns: Columns, name: Str, wider: ColumnType) -> Bool {
-  fields.get(name) is some(value)
-    and columns.get(name) is some(column)
-    and would_widen(value, column, wider)
-}
-
-proof fn subset_is_no_larger(few: SpecSet<Text>, many: SpecSet<Text>) {
-  claim if many.has_all(few) { few.size() <= many.size() }
-}
-
-spec fn overflow_of(after: Schema, source: Str, accepted: Accepted) -> Overflow {
-  Overflow { policy: after.policy, columns: after.columns, source, fields: accepted.row.overflow }
 }
