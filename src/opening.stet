@@ -44,27 +44,9 @@ fn Flat.add(edit self, policy: Policy, prefix: Str, members: Record, levels: Dep
         or any done, _ in members { not _rest.has(done) and object.covers(done, other) }
     }
 
-    // No other member has taken a full name that this one needs.
     spec before = self
-    prove every other: Text, full: Text {
-      if members.has(other) and object.covers(other, full) and object.covers(name, full) {
-        other == name
-      }
-    } by {
-      members_never_clash(object, other, name, full)
-    }
-
-    prove every other: Text {
-      if object.covers(name, other) { not @has(other) }
-    }
-
-    // Only a name with a dot can keep this member from being opened.
-    prove every other: Text {
-      if other.starts_with(name + ".") { other[name.size] == '.' and other.has('.') }
-    }
-
-    prove (any other in dotted.sorted { other.starts_with(name + ".") })
-      == (any other, _ in members { other.starts_with(name + ".") })
+    proof member_has_its_names_to_itself(object, name)
+    proof only_dotted_names_clash(dotted, members, name)
     prove identical(members.get(name), some(value))
 
     full_name = prefix + name
@@ -73,26 +55,14 @@ fn Flat.add(edit self, policy: Policy, prefix: Str, members: Record, levels: Dep
         and not dotted.has_prefix(name + ".")
         and value.members() is some(inner)
         and not inner.is_empty() {
-      prove identical(
-        object.open(name),
-        some(Object { policy, prefix: full_name + ".", members: inner, levels: levels - 1 }),
-      )
       @opened.push(full_name)
       @add(policy, full_name + ".", inner, levels - 1)
     } else {
-      prove object.open(name) is none
       if may_open and value.has_members() { @unopened.push(full_name) }
       @fields[full_name] = value
     }
 
-    // This member is in place, and the earlier ones are as they were.
-    prove @has_member(object, name)
-    prove every other: Text { object.covers(name, other) or before.agrees_on(self, other) }
-    prove every done, _ in members {
-      if done != name and before.has_member(object, done) { @has_member(object, done) }
-    } by {
-      member_ignores_other_names(before, self, object, done)
-    }
+    proof placing_a_member_keeps_the_others(before, self, object, name)
   }
 }
 

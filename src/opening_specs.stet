@@ -107,6 +107,47 @@ pub proof fn members_never_clash(object: Object, a: Str, b: Str, full_name: Str)
   claim if object.covers(a, full_name) and object.covers(b, full_name) { a == b }
 }
 
+// No other member can have taken a full name that this one needs.
+proof fn member_has_its_names_to_itself(object: Object, name: Str) {
+  require object.members.has(name)
+
+  claim every other: Text, full_name: Text {
+    if object.members.has(other)
+        and object.covers(other, full_name)
+        and object.covers(name, full_name) {
+      other == name
+    }
+  } by {
+    members_never_clash(object, other, name, full_name)
+  }
+}
+
+// Only a name with a dot can keep a member from being opened.
+proof fn only_dotted_names_clash(dotted: DottedNames, members: Record, name: Str) {
+  require every other: Text {
+    dotted.sorted.has(other) == (members.has(other) and other.has('.'))
+  }
+
+  claim (any other in dotted.sorted { other.starts_with(name + ".") })
+    == (any other, _ in members { other.starts_with(name + ".") })
+
+  prove every other: Text {
+    if other.starts_with(name + ".") { other[name.size] == '.' and other.has('.') }
+  }
+}
+
+proof fn placing_a_member_keeps_the_others(before: Flat, after: Flat, object: Object, name: Str) {
+  require object.members.has(name) and after.has_member(object, name)
+  require every other: Text { object.covers(name, other) or before.agrees_on(after, other) }
+
+  claim every other, _ in object.members {
+    if other != name and before.has_member(object, other) { after.has_member(object, other) }
+  } by {
+    member_has_its_names_to_itself(object, name)
+    member_ignores_other_names(before, after, object, other)
+  }
+}
+
 pub proof fn no_opened_object_is_a_field(flat: Flat, object: Object, full_name: Text) {
   require flat.lays_out(object) and full_name.starts_with(object.prefix)
   decreases max(object.levels, 0)
