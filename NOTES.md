@@ -18,10 +18,9 @@ In all of these notes, a member of an opened object is a field, under its full n
 10. A schema remembers no name longer than `max_name`, other than those of its columns. However wide its records, it holds fewer unfamiliar names for a source than three times `memory` plus that source's quota.
 
 ## Other rules
-- A null always goes to the overflow, so that it differs from a field that wasn't sent. So does a number that neither an int64 nor a float64 holds. Both are `untyped`, however long their names, and neither is a sighting.
+- A null, or a number that neither an int64 nor a float64 holds, is always `untyped`, even if its field has a column or a long name. So a null differs from a field that wasn't sent.
 - A float64 holds a decimal if it prints as that decimal. So it holds 0.1, but not 0.10000000000000001. It holds an integer in the int64 range only if it equals it exactly. It doesn't hold -9223372036854776000, since the float that prints so stands for the smallest int64.
 - When a field gets its column, its earlier values stay in their rows' overflow.
-- If a record has more fields ready than its source has quota left, or than the table has room for, the earliest in the record get the columns.
 - A `too_wide` value is a sighting for the narrowest type that its column could widen to and that holds it, and for no other.
 - A column that's passed to `Schema.new` may have a name of any length.
 - To let a source add more columns, raise its entry in `quotas` at a restart. `Schema.new` fails if a policy gives a source less than it has already used.

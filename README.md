@@ -1,36 +1,52 @@
 # accrete
 
-A Stet package that grows a table's schema safely as unfamiliar records arrive. A field gets a column once its source has sent it often enough. A column widens once a source has needed that as often, and only if nothing is lost. Every other value goes to the row's overflow. Each source has a quota of columns, and the table may have a limit of its own. The members of nested objects can be fields too. The package does no I/O: it tells you which changes to make and what to store.
+A collector of events can't know every field in advance, and one careless sender can invent thousands. accrete is a Stet package that grows such a collector's table safely. You give it each record as it arrives, and it tells you which columns to add or widen, and what row to store. It does no I/O itself.
 
-## Using it
-Add it with `stet add PATH/TO/THIS/FOLDER local/accrete`.
+Each sender is a *source*, with a quota of columns that it may add. When a source sends a field that has no column, that's a *sighting*, and the field gets a column after enough of them. A column widens once a source has needed that as often, and only if nothing is lost. Every value that has no suitable column goes to the row's *overflow*, so a row can always rebuild its record.
+
+The main promises are [proved](#whats-proved): stored rows stay valid and rebuild their records, no source exceeds its quota, and a rejected record changes nothing. Reading and writing JSON are among the things that are [only tested](#whats-only-tested). Read the [limits](#limits) before you rely on it.
+
+## A first example
+This program is [demo/prices.stet](demo/prices.stet). It sends five records, and prints each one, rebuilt from its row, with what became of its field.
 
 ```stet
-import local/accrete { Policy, Schema }
+import accrete { Policy, Schema }
 
-test "a field earns a column, which then widens" {
+fn main() {
   var schema = Schema.new(Policy { sightings: 2, quota: 100 })
-
-  first = schema.accept("shop", accrete.parse_record(`{"price":4}`))
-  expect first.reasons["price"] == :unfamiliar
-
-  second = schema.accept("shop", accrete.parse_record(`{"price":6}`))
-  expect second.changes["price"] == :add(:int32) and second.row.cells["price"] == :int32(6)
-
-  third = schema.accept("shop", accrete.parse_record(`{"price":2.5}`))
-  expect third.reasons["price"] == :too_wide
-
-  fourth = schema.accept("shop", accrete.parse_record(`{"price":0.5}`))
-  expect fourth.changes["price"] == :widen(:float64)
-
-  fifth = schema.accept("shop", accrete.parse_record(`{"price":"free"}`))
-  expect fifth.reasons["price"] == :conflict
-  expect accrete.encode_record(fifth.row.rebuild()) == `{"price":"free"}`
+  for price in ["4", "6", "2.5", "0.5", `"free"`] {
+    accepted = schema.accept("shop", accrete.parse_record(`{"price":` + price + `}`))
+    Console.print(accrete.encode_record(accepted.row.rebuild()))
+    for name, change in accepted.changes { Console.print("  change {name}: {change}") }
+    for name, cell in accepted.row.cells { Console.print("  cell {name}: {cell.value().json()}") }
+    for name, reason in accepted.reasons { Console.print("  overflow {name}: {reason.name}") }
+  }
 }
 ```
 
-With a real database, call `accept_with`, as [demo/main.stet](demo/main.stet) does.
+Run it from this folder:
 
+```console
+$ stet run demo/prices.stet
+{"price":4}
+  overflow price: unfamiliar
+{"price":6}
+  change price: add(int32)
+  cell price: 6
+{"price":2.5}
+  overflow price: too_wide
+{"price":0.5}
+  change price: widen(float64)
+  cell price: 0.5
+{"price":"free"}
+  overflow price: conflict
+```
+
+`stet run demo` runs a fuller collector, [demo/main.stet](demo/main.stet). It calls `accept_with`, as you should with a real database.
+
+To use the package in your own project, run `stet add PATH/TO/THIS/FOLDER local/accrete` there, and write `import local/accrete { Policy, Schema }`. The later examples are tests. Put them below that import, and run `stet test`.
+
+## The calls
 | Call | What it does |
 |-|-|
 | `Schema.new(policy, columns)` | Starts a schema, from the columns that your table has, if any. |
@@ -44,20 +60,57 @@ With a real database, call `accept_with`, as [demo/main.stet](demo/main.stet) do
 | `parse_record(text)`, `encode_record(record)` | Read and write a record, or an overflow, as JSON. A record is also just a `Map<Text, Value>`. |
 | `parse_opened(text)`, `encode_opened(opened)` | Read and write a row's `opened` as a JSON list of strings. Reading refuses anything else. |
 
-| In a `Policy` | Meaning |
+## Where a field goes
+A field gets a cell in the row if its column holds its value. The column types are `bool`, `int32`, `int64`, `float64`, `text` and `json`, which holds lists, and objects that aren't opened. Only `int32` widens, to `int64` or `float64`. Any source may use or widen any column, at no cost to its quota.
+
+Every other field goes to the overflow, for one of seven reasons.
+
+| Reason | What it means |
 |-|-|
-| `sightings` | How many times one source has to send a field, with values that one type holds, to add its column. It takes as many values that need the same wider type to widen it. |
-| `quota`, `quotas` | How many columns each source may add, and the exceptions by source. |
-| `max_columns` | The most columns that your table may have, including those that you declared. It may be 0, and there's no limit by default. A field that would get a column, but finds no room, goes to the overflow as `table_full`, or as `over_quota` if its source's quota is used up too. It's still a sighting, and costs no quota. A full table's columns are used and widened as ever. A schema may start with more columns than this, and then adds none. |
-| `max_overflow` | The most fields that a record may put in the overflow. There's no limit by default. `too_wide` fields never count, and nor does an `untyped` one, such as a null, that has a column. `unfamiliar` and `table_full` fields share an allowance with the other `untyped` ones whose names fit `max_name`: together they don't count, up to as many as the source would have quota left after the record's own new columns. `Rejected` says how many fields did count. |
-| `memory` | A field's sightings may be forgotten once its source has sent this many other unfamiliar fields since the last one. Those toward a widening are kept apart, and may be forgotten after this many other `too_wide` fields. It's 10,000 by default. Of a record's fields that overflow for want of a column, only the earliest are sightings: this many, or as many as the source's whole quota if that's more. That doesn't change where the record's fields go, or their reasons. |
-| `max_name` | The most bytes of UTF-8 in the name of a new column. It's 256 by default. A field with a longer name and no column goes to the overflow as `long_name`, and nothing of its name is kept. |
-| `depth` | How many levels of objects are opened, from 0 to 16. It's 0 by default. |
-| `whole` | The full names of objects that are never opened. It's empty by default. |
+| `unfamiliar` | The field has no column, and its source hasn't sent it often enough yet. |
+| `over_quota` | The field would get a column, but its source has used up its quota. |
+| `table_full` | The field would get a column, and its source has quota, but the table has no room. |
+| `long_name` | The field has no column, and its name is longer than `max_name`. |
+| `too_wide` | The column would have to widen, and the source hasn't needed that often enough yet. |
+| `conflict` | The column can't hold the value, even by widening. |
+| `untyped` | No type holds the value, since it's null or a number that would be rounded. |
 
-The column types are `bool`, `int32`, `int64`, `float64`, `text` and `json`, which holds lists, and objects that aren't opened. Only `int32` widens, to `int64` or `float64`.
+The first three are sightings toward a new column, and `too_wide` is a sighting toward a wider one. The others are never sightings. No field in the overflow costs any quota.
 
-### Nested objects
+## The policy
+A `Policy` needs `sightings` and `quota`, and the rest have defaults.
+
+| Setting | Default | Meaning |
+|-|-|-|
+| `sightings` | | How many sightings from one source add or widen a column. |
+| `quota` | | How many columns each source may ever add. |
+| `quotas` | empty | The sources that have a quota of their own. |
+| `max_columns` | no limit | The most columns that the table may have. |
+| `max_overflow` | no limit | How much overflow a record may have without being rejected. |
+| `memory` | 10,000 | How many other names a field's sightings outlast. |
+| `max_name` | 256 | The most bytes of UTF-8 in the name of a new column. |
+| `depth` | 0 | How many levels of objects are opened, from 0 to 16. |
+| `whole` | empty | The full names of objects that are never opened. |
+
+To add a column, one source has to send the field `sightings` times, with values that one type holds. To widen it, one source has to send as many values that need the same wider type.
+
+### Full tables
+`max_columns` includes the columns that you declared, and may be 0. A schema may start with more columns than that, and then adds none. A full table's columns are used and widened as ever.
+
+If a record has more fields ready for columns than there's quota or room for, the earliest get them. The rest are `over_quota` if that leaves the source no quota, and otherwise `table_full`.
+
+### Rejected records
+A record is rejected if more of its fields count toward `max_overflow` than that allows, and `Rejected` says how many did. Each field in the overflow counts, apart from these:
+- A `too_wide` field never counts.
+- Nor does an `untyped` field, such as a null, that has a column.
+- `unfamiliar` and `table_full` fields share an allowance with the other `untyped` ones whose names fit `max_name`. Together they don't count, up to as many as the source would have quota left after the record's own new columns.
+
+### How long sightings last
+A field's sightings may age out once its source has sent `memory` other unfamiliar fields since the last one. Those toward a widening are kept apart, and may age out after `memory` other `too_wide` fields. No sighting survives a restart.
+
+Of a record's fields that overflow as `unfamiliar`, `over_quota` or `table_full`, only the earliest are sightings: as many as `memory`, or as the source's whole quota if that's more. That doesn't change where the record's fields go, or their reasons. A field that gets its column in that record isn't one of them, and gets it however late it comes.
+
+## Nested objects
 An opened object is no longer a field. Each of its members is one, under a full name such as `ctx.os.name`, and every rule for a field holds for it.
 
 ```stet
@@ -102,7 +155,7 @@ test "a dotted name keeps an object's members out of their columns" {
 
 **A query on such an object's members misses that row.** Here the `service.name` column is NULL, though the sender gave a name. It's inside the JSON of `service`, which is in a `json` cell or in the overflow, so look there too, or have the sender stop mixing the two forms. `unopened` isn't part of the row, and changes no other answer. Log or count it as records arrive.
 
-### Forgetting a source
+## Forgetting a source
 A source that goes quiet keeps its sightings, which can be megabytes. Forget it once it has gone for good, such as when its trial ends or its key is revoked. Don't do it on a timer to a source that still sends, or its rarer fields may never be seen often enough to get columns.
 
 ```stet
@@ -124,9 +177,17 @@ These stay:
 - **The columns that it added or widened,** with their names, types and order. Any source may use and widen them, and stored rows are still valid.
 - **The quota that it has used.** Its columns still name it in `added_by`, and count against it if it comes back. Otherwise it could add any number of columns by being forgotten in between.
 - **The policy,** including its entry in `quotas`, and all that's remembered of other sources.
-- **An empty place in the schema's index of sources,** about 150 bytes for each kind of sighting, which the next new source takes.
+- **An empty slot in the schema's index of sources,** about 150 bytes for each kind of sighting, which the next new source takes.
 
-### What's up to you
+## Limits
+- **A column's type is a guess from its first values.** With `sightings` at 3, the ids 0.5, 1 and 2 make a `float64` column, and the id 9007199254740993 is then always a `conflict`. One source can fix the type for all, and its rare strays add up to a widening. So declare the columns whose types matter, at the width that they need, by passing them to `Schema.new`.
+- **A retried record counts each time,** so its one-off names can earn columns and use up a quota.
+- **Opening an object can make an overflow 27 times its record's size,** since each member's full name repeats the object's.
+- **Names and texts can hold a NUL,** which some databases refuse. A column that your database refuses blocks each record that asks for it.
+- **Many floats that are printed with 17 digits stay in the overflow,** as `untyped`. A `float64` holds 0.1, but not 0.10000000000000001.
+- **A field that always comes too late in a wide record never earns its column,** since only the [earliest new fields](#how-long-sightings-last) are sightings.
+
+## What's up to you
 - **You must store `opened` with each row** once `depth` is above 0. Without it a row is still valid, but `{"a":{"b":1}}` comes back as `{"a.b":1}`. It's empty by default, so rows that were stored without opening anything load as before.
 - **Set `max_columns` to what your database allows,** less any columns that you don't pass to `Schema.new`, such as the overflow's. Otherwise, once the table is full, each record that asks for a column fails to save.
 - **Senders choose the field names.** Quote them in SQL, and map them to names of your own if your database folds case or cuts long names short.
@@ -136,7 +197,7 @@ These stay:
 - **Have one Schema for each table.** A copy grows by itself.
 
 ## What's proved
-A member of an opened object is a field in all of these, under its full name.
+`stet prove --thorough` proves these for every input. A member of an opened object is a field in all of these, under its full name.
 
 ### Rows
 - An accepted row is valid, and a valid row stays valid, whatever is accepted or forgotten later. Each cell of a valid row has a column that holds its value, and none of its opened names is also a field.
@@ -181,7 +242,8 @@ Only accepted records count as sightings. A source's counts start again when it'
 - `accept_with` is proved with three stand-ins for your `save`: one that does nothing, one that may fail, and one that also records what it's given.
 
 ## What's only tested
-- That the earliest fields in a record get the last of a quota, and the last places in a table.
+`stet test --thorough --scripts` runs the tests. They check the following, which no proof covers.
+- That the earliest fields in a record get the last of a quota, and the last of a table's room.
 - The numbers that `Rejected` gives.
 - Reading and writing JSON, its numbers and `opened`, and that a `json` cell loads back at any depth.
 - That columns stay in the order that they were added, as records are accepted.
