@@ -435,7 +435,6 @@ pub fn the_policy_bounds_unfamiliar_names(
   var schema = Schema.new(policy, columns)
   spec quota = policy.quotas.get(source) else policy.quota
   for step in stream {
-    invariant identical(schema.policy, policy)
     invariant schema.memory_of(:column, source).recent_size() < policy.memory
     invariant schema.memory_of(:column, source).older_size() < 2 * policy.memory + quota
 

@@ -123,8 +123,6 @@ proof fn needed_widening_is_made_or_awaited(
     prove identical(accepted.row.get(name), fields.get(name))
     prove schema.sightings(source, name, wider)
       == schema.memory_of(:widening, source).count(name, wider)
-    prove if accepted.row.cells.get(name) is some(cell) { cell.column_type() == wider }
-    prove accepted.row.cells.has(name) or accepted.reasons.get(name) == :too_wide
   }
 }
 

@@ -2,7 +2,7 @@
 
 part closing_specs
 
-import ./opening { Flat, Object, members_never_clash, no_opened_object_is_a_field }
+import ./opening { Flat, Object, no_opened_object_is_a_field }
 import ./record { Record, Value }
 
 must only panic explicitly

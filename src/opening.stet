@@ -45,7 +45,7 @@ fn Flat.add(edit self, policy: Policy, prefix: Str, members: Record, levels: Dep
     }
 
     spec before = self
-    proof member_has_its_names_to_itself(object, name)
+    proof members_never_clash(object, name)
     proof only_dotted_names_clash(dotted, members, name)
     prove identical(members.get(name), some(value))
 

@@ -101,14 +101,7 @@ proof fn member_ignores_other_names(a: Flat, b: Flat, object: Object, name: Str)
 
 // Two members could only share a full name if one's own name began with the other's and a dot, and
 // then that other isn't opened.
-pub proof fn members_never_clash(object: Object, a: Str, b: Str, full_name: Str) {
-  require object.members.has(a) and object.members.has(b)
-
-  claim if object.covers(a, full_name) and object.covers(b, full_name) { a == b }
-}
-
-// No other member can have taken a full name that this one needs.
-proof fn member_has_its_names_to_itself(object: Object, name: Str) {
+proof fn members_never_clash(object: Object, name: Str) {
   require object.members.has(name)
 
   claim every other: Text, full_name: Text {
@@ -117,8 +110,6 @@ proof fn member_has_its_names_to_itself(object: Object, name: Str) {
         and object.covers(name, full_name) {
       other == name
     }
-  } by {
-    members_never_clash(object, other, name, full_name)
   }
 }
 
@@ -130,10 +121,6 @@ proof fn only_dotted_names_clash(dotted: DottedNames, members: Record, name: Str
 
   claim (any other in dotted.sorted { other.starts_with(name + ".") })
     == (any other, _ in members { other.starts_with(name + ".") })
-
-  prove every other: Text {
-    if other.starts_with(name + ".") { other[name.size] == '.' and other.has('.') }
-  }
 }
 
 proof fn placing_a_member_keeps_the_others(before: Flat, after: Flat, object: Object, name: Str) {
@@ -143,7 +130,6 @@ proof fn placing_a_member_keeps_the_others(before: Flat, after: Flat, object: Ob
   claim every other, _ in object.members {
     if other != name and before.has_member(object, other) { after.has_member(object, other) }
   } by {
-    member_has_its_names_to_itself(object, name)
     member_ignores_other_names(before, after, object, other)
   }
 }
