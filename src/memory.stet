@@ -3,7 +3,6 @@
 
 part memory_specs
 
-import arrays
 import ./cell { ColumnType }
 import ./policy { Positive }
 
@@ -15,7 +14,9 @@ const type_count = ColumnType.all.size
 internal type TypeSet = [Bool; type_count]
 
 internal fn types_where(is_counted: fn(ColumnType) -> Bool) -> TypeSet {
-  arrays.map(ColumnType.all, is_counted)
+  var types = [false; type_count]
+  for column_type in ColumnType.all { types[Int(column_type)] = is_counted(column_type) }
+  types
 }
 
 // For each column type, how many of a field's values have counted for it. Toward a new column, a
